@@ -1,0 +1,53 @@
+// A scripted boat that writes logs for the tests. Angles are in degrees and speeds in knots.
+import random
+import ./compass
+import ./samples { Knots, Sample, Speed }
+
+pub data Boat {
+  heading: F64 = 315.0,  // Close-hauled on starboard, in the default northerly.
+  speed: F64 = 8.0,
+  wind: F64 = 0.0,
+  wind_speed: F64 = 12.0,
+  hertz: Int = 1,
+  now: Moment = Moment.epoch(),
+  log: List<Sample> = [],
+}
+
+pub fn knots(value: F64) -> Speed { Knots.from_float(value, :half_even) else panic("a speed") }
+
+// Changes the heading, the speed and the wind's direction evenly over some seconds.
+pub fn Boat.sail(edit self, seconds: Int, turn: F64 = 0.0, gain: F64 = 0.0, shift: F64 = 0.0) {
+  steps = seconds * @hertz
+  for _ in 0..steps {
+    @log.push(Sample {
+      time: @now,
+      stamp: "{F64(@now.ms()) / 1000.0}",
+      heading: compass.from_degrees(@heading),
+      speed: knots(@speed),
+      wind_direction: compass.from_degrees(@wind),
+      wind_speed: knots(@wind_speed),
+    })
+
+    @now += 1s / @hertz
+    @heading += turn / F64(steps)
+    @speed += gain / F64(steps)
+    @wind += shift / F64(steps)
+  }
+}
+
+// The log with the yaw and surge of seven-second waves, and noise on each instrument.
+pub fn Boat.log_at_sea(self, seed: Int) -> List<Sample> {
+  var rng = random.new(seed)
+  @log.map(sample => {
+    wave = ((sample.time - Moment.epoch()).float_seconds() * 0.9).sin()
+    yaw = compass.from_degrees(3.0 * wave + 4.0 * (rng.float() - 0.5))
+    flutter = compass.from_degrees(12.0 * (rng.float() - 0.5))
+    surge = 1.0 + 0.02 * wave + 0.03 * (rng.float() - 0.5)
+    Sample {
+      ..sample,
+      heading: compass.bearing(sample.heading + yaw),
+      speed: knots(F64(sample.speed) * surge),
+      wind_direction: compass.bearing(sample.wind_direction + flutter),
+    }
+  })
+}

@@ -1,0 +1,133 @@
+// Decides which swings of the heading are tacks and gybes. Only a swing can begin a turn, so the
+// wind alone never does.
+import ./compass { Angle, Bearing, apart, degree, half_circle, right_angle }
+import ./samples { Sample }
+import ./swings { Direction, Swing, heading_changes }
+
+// Wind instruments read badly while the boat turns, so the wind is averaged over this long on each
+// side of a swing.
+const wind_span = 10s
+
+// `axis` is the heading, relative to the wind, that the turn goes through. A boat within `zone` of
+// it is in mid-turn, and may hang there for `max_pause` before it goes on or turns back.
+pub table Kind | axis: Int   | zone: Int   | max_pause: Duration {
+  tack         | 0           | 20 * degree | 60s
+  gybe         | half_circle | 10 * degree | 10s
+}
+
+// A stalled tack is one that the boat was never seen to steer out of.
+pub type Outcome = completed | aborted | stalled
+
+// The boat turns from the sample `start` to the sample `end`, at first toward `direction`.
+pub data Turn { kind: Kind, outcome: Outcome, direction: Direction, start: Size, end: Size }
+
+// How far a heading is to the right of straight upwind for a tack, or of downwind for a gybe.
+pub fn Kind.off_axis(self, heading: Bearing, wind: Bearing) -> Angle {
+  compass.rotation(compass.bearing(wind + @axis), heading)
+}
+
+// The turn that a swing is heading for, and the angle that it has to go to reach the wind.
+type Attempt { kind: Kind, direction: Direction, to_go: Int }
+
+fn Attempt.new(log: [Sample], swing: Swing) -> Attempt {
+  before = log[samples.reach_back(log, swing.start, wind_span)..=swing.start]
+  to_wind = compass.rotation(log[swing.start].heading, samples.mean_wind_direction(before))
+  ahead = compass.bearing(swing.direction.sign * to_wind)
+  kind: Kind = if ahead < half_circle { :tack } else { :gybe }
+  Attempt { kind, direction: swing.direction, to_go: ahead - kind.axis }
+}
+
+// How far the bow or stern has got past the wind. It's negative if it's short.
+fn Attempt.past_wind(self, log: [Sample], at: Size) -> Int {
+  wind = samples.mean_wind_direction(log[at..=samples.reach_ahead(log, at, wind_span)])
+  @direction.sign * @kind.off_axis(log[at].heading, wind)
+}
+
+// Where the attempt ends, after any more swings that the boat makes from hanging in mid-turn.
+fn Attempt.end(self, log: [Sample], first_swing: Swing) -> Size {
+  require first_swing.end < log.size
+  claim first_swing.end <= result < log.size
+
+  var end = first_swing.end
+  loop {
+    past = @past_wind(log, end)
+    if past.abs() > @kind.zone { return end }
+    swing = swings.next(log, end) else return end
+    if swing.start > samples.reach_ahead(log, end, @kind.max_pause) { return end }
+    to_beam = if swing.direction == @direction { right_angle - past } else { right_angle + past }
+    end = swing.follow(log, to_beam).end
+  }
+}
+
+// What came of an attempt that ended `past` the wind. It's none for a plain change of course, such
+// as bearing away onto a run, or getting under way from head to wind.
+fn Attempt.outcome(self, past: Int) -> Outcome? {
+  zone = @kind.zone
+  is_through = match @kind {
+    :tack => @to_go > zone and past > zone
+    :gybe => @to_go > 0 and past > 0
+  }
+
+  if is_through { return :completed }
+  if @to_go <= zone or @to_go > right_angle { return none }
+  if past < -zone { return :aborted }
+  if @kind is :tack { :stalled } else { none }
+}
+
+// Follows a swing that has begun. Returns the turn if it is one, and where to look for the next.
+fn follow(log: [Sample], onset: Swing) -> (Turn?, Size) {
+  require onset.end < log.size
+  claim onset.end <= result.1 < log.size
+  claim if result.0 is some(turn) { turn.start == onset.start and turn.end == result.1 }
+
+  // Stopping at the beam reach beyond the wind splits a penalty circle into a tack and a gybe.
+  attempt = Attempt(log, onset)
+  swing = onset.follow(log, attempt.to_go + right_angle)
+
+  // The swing has to reach both the old wind and the new one. Otherwise it's the wind that crossed
+  // the boat, or the boat is only following a shift.
+  past = min(swing.angle - attempt.to_go, attempt.past_wind(log, swing.end))
+  if past < -attempt.kind.zone { return (none, swing.end) }
+
+  end = attempt.end(log, swing)
+  outcome = attempt.outcome(attempt.past_wind(log, end)) else return (none, end)
+  (Turn { kind: attempt.kind, outcome, direction: swing.direction, start: swing.start, end }, end)
+}
+
+pub spec fn are_in_order(turns: [Turn]) -> Bool {
+  every later in 0..turns.size {
+    every earlier in 0..later { turns[earlier].end <= turns[later].start }
+  }
+}
+
+pub fn find(log: [Sample]) -> List<Turn> {
+  claim every turn in result { heading_changes(log, turn.start, turn.end) }
+  claim are_in_order(result)
+
+  var turns = List<Turn>(), from: Size = 0
+  while swings.next(log, from) is some(onset) {
+    invariant are_in_order(turns)
+    invariant every turn in turns {
+      turn.end <= from and heading_changes(log, turn.start, turn.end)
+    }
+
+    (found, resume) = follow(log, onset)
+    if found is some(turn) { turns.push(turn) }
+    from = resume
+  }
+
+  turns
+}
+
+pub proof fn a_wind_shift_is_no_turn(log: [Sample], heading: Bearing) {
+  require every sample in log { apart(sample.heading, heading) <= 7 * degree }
+  claim find(log).is_empty()
+}
+
+pub proof fn passing_north_is_no_turn(log: [Sample]) {
+  require every sample in log {
+    sample.heading >= 353 * degree or sample.heading <= 7 * degree
+  }
+
+  claim find(log).is_empty()
+}

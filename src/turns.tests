@@ -1,0 +1,79 @@
+import ./boat { Boat }
+
+fn names(log: [Sample]) -> Text {
+  find(log).map(turn => "{turn.outcome.name} {turn.kind.name}").join(", ")
+}
+
+// Sails legs of (seconds, turn, wind shift) from a starboard-tack wind angle, and expects the same
+// turns on either tack, in any wind, at any sample rate, and in flat water or waves.
+fn expect_turns(wind_angle: F64, legs: [(Int, F64, F64)], expected: Str) {
+  wind = each(0.0, 45.0, 170.0, 300.0)
+  side = each(1.0, -1.0)
+  var boat = Boat { wind, heading: wind - side * wind_angle, hertz: each(1, 10) }
+  boat.sail(40)
+  for (seconds, turn, shift) in legs { boat.sail(seconds, turn: side * turn, shift: side * shift) }
+  boat.sail(90)
+
+  expect names(boat.log) == expected
+  for seed in 0..10 { expect names(boat.log_at_sea(seed)) == expected }
+}
+
+test "a turn has its kind, direction and place" {
+  var boat = Boat {}
+  boat.sail(30)
+  boat.sail(9, turn: 90.0)
+  boat.sail(30)
+
+  expect find(boat.log)
+    == [Turn { kind: :tack, outcome: :completed, direction: :right, start: 30, end: 39 }]
+}
+
+test "tacks, quick or slow" {
+  expect_turns(45.0, [(each(3, 8, 40), 90.0, 0.0)], "completed tack")
+}
+
+test "gybes, wide or narrow" {
+  angle = each(120.0, 145.0, 160.0)
+  expect_turns(angle, [(8, 2.0 * (angle - 180.0), 0.0)], "completed gybe")
+}
+
+test "a tack on a header is a tack" { expect_turns(45.0, [(6, 60.0, -30.0)], "completed tack") }
+
+test "a wind shift across the bow or the stern is no turn" {
+  expect_turns(each(45.0, 150.0), [(each(1, 20), 0.0, each(-100.0, 100.0, 360.0))], "")
+}
+
+test "following a shift past where the wind was is no turn" {
+  shift = each(-70.0, 70.0)
+  expect_turns(each(45.0, 150.0), [(8, shift, shift)], "")
+}
+
+test "changes of course on one tack are no turns, even through north" {
+  expect_turns(40.0, [(8, -110.0, 0.0), (30, 0.0, 0.0), (8, 110.0, 0.0)], "")
+}
+
+test "bearing away onto a run is no turn" { expect_turns(135.0, [(8, -37.0, 0.0)], "") }
+
+test "a tack that turns back is aborted, even from just past the wind" {
+  luff = each(35.0, 55.0)
+  expect_turns(45.0, [(5, luff, 0.0), (each(1, 30), 0.0, 0.0), (5, -luff, 0.0)], "aborted tack")
+}
+
+test "a gybe that turns back is aborted" {
+  expect_turns(140.0, [(5, -40.0, 0.0), (5, 40.0, 0.0)], "aborted gybe")
+}
+
+test "a tack that hangs head to wind is one turn" {
+  (pause, expected) = each((30, "completed tack"), (90, "stalled tack"))
+  expect_turns(45.0, [(5, 45.0, 0.0), (pause, 0.0, 0.0), (5, 45.0, 0.0)], expected)
+}
+
+test "a double tack is two turns" {
+  expect_turns(45.0, [(8, 90.0, 0.0), (8, -90.0, 0.0)], "completed tack, completed tack")
+}
+
+test "a penalty circle is a tack and a gybe" {
+  expect_turns(45.0, [(24, 360.0, 0.0)], "completed tack, completed gybe")
+}
+
+expect find([]).is_empty()

@@ -53,3 +53,11 @@ pub fn mean_wind_direction(run: [Sample]) -> Bearing {
 
   compass.mean(run.map(sample => sample.wind_direction))
 }
+
+fn mean(speeds: [Knots]) -> Knots { speeds.sum().div(speeds.size, :half_even) }
+
+pub fn mean_speed(run: [Sample]) -> Knots {
+  require not run.is_empty()
+
+  mean(run.map(sample => sample.speed))
+}

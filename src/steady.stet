@@ -1,0 +1,65 @@
+// Decides whether the boat was sailing steadily enough for a turn to be measured against it.
+import ./compass { Bearing, apart, degree }
+import ./samples { Knots, Sample }
+
+pub const span = 20s
+
+const min_speed: Knots = 1
+const heading_tolerance = 10 * degree
+const wind_tolerance = 20 * degree
+
+// The least that steady sailing means: twenty unbroken seconds under way, with no large difference
+// in heading, speed or wind direction between any two moments.
+pub spec fn is_settled(run: [Sample]) -> Bool {
+  run.size >= 2
+    and run[run.size - 1].time - run[0].time >= 20s
+    and every at in 1..run.size { run[at].time - run[at - 1].time <= 5s }
+    and every a in run {
+      a.speed >= 1 and every b in run {
+        apart(a.heading, b.heading) <= 20 * degree
+          and apart(a.wind_direction, b.wind_direction) <= 40 * degree
+          and a.speed * 4 >= b.speed * 3
+      }
+    }
+}
+
+fn is_unbroken(run: [Sample]) -> Bool {
+  for at in 1..run.size {
+    if samples.is_gap(run[at - 1], run[at]) { return false }
+  }
+
+  true
+}
+
+fn is_near(a: Bearing, b: Bearing, tolerance: Int) -> Bool {
+  compass.rotation(a, b).abs() <= tolerance
+}
+
+fn holds_course(run: [Sample]) -> Bool {
+  heading = compass.mean(run.map(sample => sample.heading))
+  wind = samples.mean_wind_direction(run)
+  run.all(
+    sample => is_near(sample.heading, heading, heading_tolerance)
+      and is_near(sample.wind_direction, wind, wind_tolerance)
+  )
+}
+
+// This leaves room for surges on waves.
+fn holds_speed(run: [Sample]) -> Bool {
+  fastest = run.max_by(sample => sample.speed) else panic("the run has samples")
+  run.all(sample => sample.speed >= min_speed and sample.speed * 4 >= fastest.speed * 3)
+}
+
+// Whether the speed in the run's second half is more than 5% from that in its first.
+fn has_trend(run: [Sample]) -> Bool {
+  early = samples.mean_speed(run[..run.size / 2])
+  late = samples.mean_speed(run[run.size / 2..])
+  (late - early).abs() * 20 > early
+}
+
+pub fn is_steady(run: [Sample]) -> Bool {
+  claim if result { is_settled(run) }
+
+  if run.size < 2 or run[run.size - 1].time - run[0].time < span { return false }
+  is_unbroken(run) and holds_speed(run) and not has_trend(run) and holds_course(run)
+}

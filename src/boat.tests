@@ -35,6 +35,12 @@ pub fn Boat.sail(edit self, seconds: Int, turn: F64 = 0.0, gain: F64 = 0.0, shif
   }
 }
 
+// Turns for ten seconds while losing `dip` knots, and takes twenty more to get them back.
+pub fn Boat.maneuver(edit self, turn: F64, dip: F64 = 4.0) {
+  @sail(10, turn, gain: -dip)
+  @sail(20, gain: dip)
+}
+
 // The log with the yaw and surge of seven-second waves, and noise on each instrument.
 pub fn Boat.log_at_sea(self, seed: Int) -> List<Sample> {
   var rng = random.new(seed)

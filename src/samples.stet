@@ -20,6 +20,12 @@ pub data Sample {
 
 pub fn is_gap(earlier: Sample, later: Sample) -> Bool { later.time - earlier.time > max_interval }
 
+pub fn duration(run: [Sample]) -> Duration {
+  require not run.is_empty()
+
+  run[run.size - 1].time - run[0].time
+}
+
 // The latest sample that's at least `span` before `at`. It stops short at a gap or the log's start.
 pub fn reach_back(log: [Sample], at: Size, span: Duration) -> Size {
   require at < log.size

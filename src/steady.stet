@@ -60,6 +60,6 @@ fn has_trend(run: [Sample]) -> Bool {
 pub fn is_steady(run: [Sample]) -> Bool {
   claim if result { is_settled(run) }
 
-  if run.size < 2 or run[run.size - 1].time - run[0].time < span { return false }
+  if run.size < 2 or samples.duration(run) < span { return false }
   is_unbroken(run) and holds_speed(run) and not has_trend(run) and holds_course(run)
 }

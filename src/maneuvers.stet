@@ -1,0 +1,116 @@
+// Divides each turn into entry, turning and recovery.
+import ./compass { right_angle }
+import ./samples { Sample, reach_ahead, reach_back }
+import ./steady
+import ./turns { Turn }
+
+const entry_span = 5s
+const max_recovery = 90s
+
+// The boat has regained speed when it has this share of its earlier speed, and holds it on average.
+const regained_percent = 95
+const hold_span = 5s
+
+// Why a recovery ended. It's cut short by the next turn, a gap or the end of the log.
+pub type Recovery = regained | not_regained | changed_course | cut_short
+
+// The entry is the samples `start..turn.start`, the turning `turn.start..turn.end`, and the
+// recovery `turn.end..end`. Each sample stands for the time until the next, so the one at `end`
+// isn't included.
+pub data Maneuver { turn: Turn, start: Size, end: Size, recovery: Recovery, is_back_to_back: Bool }
+
+pub spec fn Maneuver.has_sample(self, at: Int) -> Bool { @start <= at < @end }
+
+pub spec fn Maneuver.fits(self, log: [Sample]) -> Bool {
+  @start <= @turn.start < @turn.end <= @end < log.size
+}
+
+// The sailing just before a maneuver that starts at `start`, steady or not.
+pub fn lead_in(log: [Sample], start: Size) -> [Sample] {
+  log[reach_back(log, start, steady.span)..=start]
+}
+
+// Where the recovery from `turn` ends, and why. `log` stops where the next turn starts.
+fn recover(log: [Sample], turn: Turn, before: [Sample]) -> (Size, Recovery) {
+  require turn.end < log.size
+  claim turn.end <= result.0 < log.size
+
+  wind = samples.mean_wind_direction(before)
+  target = (samples.mean_speed(before) * regained_percent).div(100, :up)
+  limit = reach_ahead(log, turn.end, max_recovery)
+  for at in turn.end..=limit {
+    // Speed that comes from rounding onto another leg isn't a recovery.
+    hold = log[at..=reach_ahead(log, at, hold_span)]
+    if hold.any(sample => turn.kind.off_axis(sample.heading, wind).abs() > right_angle) {
+      return (at, :changed_course)
+    }
+
+    if samples.duration(hold) >= hold_span
+        and log[at].speed >= target
+        and samples.mean_speed(hold) >= target {
+      return (at, :regained)
+    }
+  }
+
+  // In a lull the old speed never returns. Ending where the boat settled leaves the sailing after
+  // that for the next turn to be measured against.
+  for at in turn.end..=limit {
+    if steady.is_steady(log[at..=reach_ahead(log, at, steady.span)]) { return (at, :not_regained) }
+  }
+
+  (
+    limit,
+    if samples.duration(log[turn.end..=limit]) >= max_recovery {
+      :not_regained
+    } else {
+      :cut_short
+    },
+  )
+}
+
+// Makes a maneuver from the samples between the end of the last one and the `next` turn.
+fn divide(log: [Sample], turn: Turn, last_end: Size, next: Turn?) -> Maneuver {
+  require last_end <= turn.start < turn.end < log.size
+  require if next is some(later) { turn.end <= later.start < log.size }
+  claim result.turn == turn and result.fits(log) and last_end <= result.start
+  claim if next is some(later) { result.end <= later.start }
+
+  start = max(last_end, reach_back(log, turn.start, entry_span))
+  until_next = if next is some(later) { log[..=later.start] } else { log }
+  (end, recovery) = recover(until_next, turn, lead_in(log, start))
+  crowds_last = reach_back(log, start, steady.span) < last_end
+  crowds_next = recovery is not :regained
+    and next is some(later)
+    and later.start <= reach_ahead(log, end, hold_span)
+  Maneuver { turn, start, end, recovery, is_back_to_back: crowds_last or crowds_next }
+}
+
+pub fn find(log: [Sample]) -> List<Maneuver> {
+  claim result.map(maneuver => maneuver.turn) == turns.find(log)
+  claim every maneuver in result { maneuver.fits(log) }
+
+  // No sample belongs to two maneuvers.
+  claim every a in 0..result.size {
+    every b in 0..result.size {
+      every at in 0..log.size {
+        if result[a].has_sample(at) and result[b].has_sample(at) { a == b }
+      }
+    }
+  }
+
+  found = turns.find(log)
+  var maneuvers = List<Maneuver>()
+  for index, turn in found {
+    invariant maneuvers.size == index
+    invariant every at in 0..index { maneuvers[at].turn == found[at] and maneuvers[at].fits(log) }
+    invariant every later in 0..index {
+      every earlier in 0..later { maneuvers[earlier].end <= maneuvers[later].start }
+    }
+
+    invariant if 0 < index < found.size { maneuvers[index - 1].end <= found[index].start }
+
+    maneuvers.push(divide(log, turn, maneuvers.last()?.end else 0, found.get(index + 1)))
+  }
+
+  maneuvers
+}

@@ -1,0 +1,101 @@
+import ./boat { Boat }
+
+fn bounds(boat: Boat) -> List<(Int, Int, Int, Int)> {
+  find(boat.log)
+    .map(each => (Int(each.start), Int(each.turn.start), Int(each.turn.end), Int(each.end)))
+}
+
+fn recoveries(boat: Boat) -> List<Recovery> { find(boat.log).map(each => each.recovery) }
+
+fn back_to_back(boat: Boat) -> List<Bool> { find(boat.log).map(each => each.is_back_to_back) }
+
+fn under_way() -> Boat {
+  var boat = Boat {}
+  boat.sail(40)
+  boat
+}
+
+test "a tack is divided into entry, turning, and recovery to 95% of its speed" {
+  var boat = under_way()
+  boat.maneuver(90.0)
+  boat.sail(30)
+
+  expect bounds(boat) == [(35, 40, 50, 68)]
+  expect recoveries(boat) == [:regained]
+  expect back_to_back(boat) == [false]
+}
+
+test "one fast reading doesn't end a recovery" {
+  var boat = under_way()
+  boat.maneuver(90.0)
+  boat.sail(30)
+  boat.log[55].speed = 9
+
+  expect bounds(boat) == [(35, 40, 50, 68)]
+}
+
+test "a turn during a recovery ends it, and both are back to back" {
+  var boat = under_way()
+  boat.sail(10, turn: 90.0, gain: -4.0)
+  boat.sail(8, gain: 2.0)
+  boat.maneuver(-90.0, dip: 2.0)
+  boat.sail(30, gain: 2.0)
+
+  expect bounds(boat)[0] == (35, 40, 50, 58)
+  expect find(boat.log)[1].start == 58
+  expect recoveries(boat) == [:cut_short, :regained]
+  expect back_to_back(boat) == [true, true]
+}
+
+test "a turn within 25 seconds of a recovery is back to back, but doesn't spoil the one before" {
+  (rest, expected) = each((22, true), (23, false))
+  var boat = under_way()
+  boat.maneuver(90.0)  // The recovery ends two seconds before this does.
+  boat.sail(rest)
+  boat.maneuver(-90.0)
+  boat.sail(10)
+
+  expect back_to_back(boat) == [false, expected]
+}
+
+test "a lull ends the recovery where the boat settles, and spares the next turn" {
+  var boat = under_way()
+  boat.sail(10, turn: 90.0, gain: -2.0)
+  boat.sail(40)
+  boat.maneuver(-90.0, dip: 2.0)
+  boat.sail(10)
+
+  expect recoveries(boat) == [:not_regained, :regained]
+  expect back_to_back(boat) == [false, false]
+}
+
+test "a boat that never settles is given ninety seconds" {
+  var boat = under_way()
+  boat.sail(10, turn: 90.0, gain: -7.5)
+  boat.sail(200)
+
+  expect bounds(boat) == [(35, 40, 50, 140)]
+  expect recoveries(boat) == [:not_regained]
+}
+
+test "bearing away round a mark isn't a recovery" {
+  var boat = under_way()
+  boat.sail(10, turn: 90.0, gain: -4.0)
+  boat.sail(16, gain: 2.0)
+  boat.sail(10, turn: 100.0, gain: 5.0)
+  boat.sail(30)
+
+  expect recoveries(boat) == [:changed_course]
+}
+
+test "a gap cuts a recovery short, and the turn after it isn't back to back" {
+  var boat = under_way()
+  boat.sail(10, turn: 90.0, gain: -4.0)
+  boat.sail(5)
+  boat.now += 10m
+  boat.maneuver(-90.0, dip: 2.0)
+  boat.sail(10)
+
+  expect recoveries(boat) == [:cut_short, :regained]
+  expect back_to_back(boat) == [false, false]
+}

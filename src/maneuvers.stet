@@ -1,5 +1,5 @@
 // Divides each turn into entry, turning and recovery.
-import ./compass { right_angle }
+import ./compass { Bearing, right_angle }
 import ./samples { Sample, reach_ahead, reach_back }
 import ./steady
 import ./turns { Turn }
@@ -17,7 +17,14 @@ pub type Recovery = regained | not_regained | changed_course | cut_short
 // The entry is the samples `start..turn.start`, the turning `turn.start..turn.end`, and the
 // recovery `turn.end..end`. Each sample stands for the time until the next, so the one at `end`
 // isn't included.
-pub data Maneuver { turn: Turn, start: Size, end: Size, recovery: Recovery, is_back_to_back: Bool }
+pub data Maneuver {
+  turn: Turn,
+  start: Size,
+  end: Size,
+  recovery: Recovery,
+  is_back_to_back: Bool,
+  wind: Bearing,
+}
 
 pub spec fn Maneuver.has_sample(self, at: Int) -> Bool { @start <= at < @end }
 
@@ -27,6 +34,8 @@ pub spec fn Maneuver.fits(self, log: [Sample]) -> Bool {
 
 // The sailing just before a maneuver that starts at `start`, steady or not.
 pub fn lead_in(log: [Sample], start: Size) -> [Sample] {
+  claim result.size <= start + 1 and result == log[start + 1 - result.size..=start]
+
   log[reach_back(log, start, steady.span)..=start]
 }
 
@@ -68,6 +77,13 @@ fn recover(log: [Sample], turn: Turn, before: [Sample]) -> (Size, Recovery) {
   )
 }
 
+// The direction to measure a maneuver along. Wind instruments can't be trusted during one. Giving
+// both sides equal weight cancels a shift, or a vane that reads differently on each tack, where
+// each degree would otherwise be worth a meter or so.
+fn wind_between(before: [Sample], after: [Sample]) -> Bearing {
+  compass.mean([samples.mean_wind_direction(before), samples.mean_wind_direction(after)])
+}
+
 // Makes a maneuver from the samples between the end of the last one and the `next` turn.
 fn divide(log: [Sample], turn: Turn, last_end: Size, next: Turn?) -> Maneuver {
   require last_end <= turn.start < turn.end < log.size
@@ -77,12 +93,14 @@ fn divide(log: [Sample], turn: Turn, last_end: Size, next: Turn?) -> Maneuver {
 
   start = max(last_end, reach_back(log, turn.start, entry_span))
   until_next = if next is some(later) { log[..=later.start] } else { log }
-  (end, recovery) = recover(until_next, turn, lead_in(log, start))
+  before = lead_in(log, start)
+  (end, recovery) = recover(until_next, turn, before)
+  wind = wind_between(before, log[end..=reach_ahead(until_next, end, steady.span)])
   crowds_last = reach_back(log, start, steady.span) < last_end
   crowds_next = recovery is not :regained
     and next is some(later)
     and later.start <= reach_ahead(log, end, hold_span)
-  Maneuver { turn, start, end, recovery, is_back_to_back: crowds_last or crowds_next }
+  Maneuver { turn, start, end, recovery, is_back_to_back: crowds_last or crowds_next, wind }
 }
 
 pub fn find(log: [Sample]) -> List<Maneuver> {

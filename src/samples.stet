@@ -54,6 +54,12 @@ pub fn reach_ahead(log: [Sample], at: Size, span: Duration) -> Size {
   last
 }
 
+pub fn mean_heading(run: [Sample]) -> Bearing {
+  require not run.is_empty()
+
+  compass.mean(run.map(sample => sample.heading))
+}
+
 pub fn mean_wind_direction(run: [Sample]) -> Bearing {
   require not run.is_empty()
 

@@ -36,7 +36,7 @@ fn is_near(a: Bearing, b: Bearing, tolerance: Int) -> Bool {
 }
 
 fn holds_course(run: [Sample]) -> Bool {
-  heading = compass.mean(run.map(sample => sample.heading))
+  heading = samples.mean_heading(run)
   wind = samples.mean_wind_direction(run)
   run.all(
     sample => is_near(sample.heading, heading, heading_tolerance)

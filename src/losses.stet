@@ -1,0 +1,85 @@
+// Measures the distance that a maneuver lost: upwind for a tack, and downwind for a gybe.
+import ./compass { Bearing, degree }
+import ./maneuvers { Maneuver, lead_in }
+import ./samples { Sample }
+import ./steady
+import ./turns { Kind }
+
+const meters_per_second_in_a_knot = 1852.0 / 3600.0
+
+// Further than this from straight upwind or downwind, the boat isn't trying to make ground that
+// way.
+const max_off_axis = 70 * degree
+
+pub type Meters = Decimal(1)
+
+// What each phase lost. A gain is negative.
+pub data Loss { entry: Meters, turning: Meters, recovery: Meters }
+
+pub fn Loss.total(self) -> Meters { @entry + @turning + @recovery }
+
+pub table Obstacle | text: Str {
+  back_to_back     | "too close to another turn"
+  unsteady         | "no steady sailing before it"
+  reaching         | "began on a reach"
+  changed_course   | "went on to another leg"
+  not_regained     | "speed not regained"
+  log_breaks_off   | "the log breaks off"
+}
+
+pub type Verdict = measured(Loss) | unmeasured(Obstacle)
+
+// Velocity made good, in meters a second.
+fn made_good(sample: Sample, kind: Kind, wind: Bearing) -> F64 {
+  along_wind = compass.radians(kind.off_axis(sample.heading, wind)).cos()
+  F64(sample.speed) * meters_per_second_in_a_knot * along_wind
+}
+
+// The meters made good from a run's first sample to its last.
+fn progress(run: [Sample], kind: Kind, wind: Bearing) -> F64 {
+  var meters = 0.0
+  for at in 1..run.size {
+    seconds = (run[at].time - run[at - 1].time).float_seconds()
+    meters += seconds * (made_good(run[at - 1], kind, wind) + made_good(run[at], kind, wind)) / 2.0
+  }
+
+  meters
+}
+
+fn loss(log: [Sample], maneuver: Maneuver, before: [Sample]) -> Loss {
+  kind = maneuver.turn.kind
+  wind = maneuver.wind
+  pace = progress(before, kind, wind) / samples.duration(before).float_seconds()
+
+  // Rounding the running total makes the phases add up to it exactly.
+  so_far = [maneuver.turn.start, maneuver.turn.end, maneuver.end].map(end => {
+    run = log[maneuver.start..=end]
+    lost = pace * samples.duration(run).float_seconds() - progress(run, kind, wind)
+    Meters.from_float(lost, :half_even) else panic("speeds and times are bounded")
+  })
+
+  Loss { entry: so_far[0], turning: so_far[1] - so_far[0], recovery: so_far[2] - so_far[1] }
+}
+
+pub fn measure(log: [Sample], maneuver: Maneuver) -> Verdict {
+  // A turn with no steady sailing before it gets no loss figure.
+  claim if result is :measured(_) { steady.is_settled(lead_in(log, maneuver.start)) }
+  claim if result is :measured(_) {
+    not maneuver.is_back_to_back and maneuver.recovery is :regained
+  }
+
+  if maneuver.is_back_to_back { return :unmeasured(:back_to_back) }
+  before = lead_in(log, maneuver.start)
+  if not steady.is_steady(before) { return :unmeasured(:unsteady) }
+
+  wind = samples.mean_wind_direction(before)
+  off_axis = maneuver.turn.kind.off_axis(samples.mean_heading(before), wind)
+  if off_axis.abs() > max_off_axis { return :unmeasured(:reaching) }
+
+  match maneuver.recovery {
+    :regained => :measured(loss(log, maneuver, before))
+    :not_regained => :unmeasured(:not_regained)
+    :changed_course => :unmeasured(:changed_course)
+    :cut_short => :unmeasured(:log_breaks_off)  // Had a turn cut it short, it'd be back to back.
+  }
+}

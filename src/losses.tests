@@ -1,0 +1,110 @@
+import ./boat { Boat }
+
+fn verdicts(log: [Sample]) -> List<Verdict> { maneuvers.find(log).map(each => measure(log, each)) }
+
+fn one_turn(take boat: Boat, turn: F64, dip: F64 = 4.0, lead_in_seconds: Int = 40) -> Boat {
+  boat.sail(lead_in_seconds)
+  boat.maneuver(turn, dip)
+  boat.sail(30)
+  boat
+}
+
+// By hand, in knot-seconds of 0.5144 m. Turning for 10 s at a mean 6 knots, and a mean cosine of
+// 0.8985, makes 53.9 where 8 knots at 45° make 56.6. Recovering for 18 s, a mean 2.2 knots slow at
+// 45°, loses 28.0.
+const standard = Loss { entry: 0, turning: 1.4, recovery: 14.4 }
+
+test "a tack or a gybe loses what it does by hand, on either tack and in any wind" {
+  wind = each(0.0, 45.0, 180.0, 333.3)
+  (angle, turn) = each((-45.0, 90.0), (45.0, -90.0), (135.0, 90.0), (-135.0, -90.0))
+  boat = one_turn(Boat { wind, heading: wind + angle }, turn)
+
+  expect verdicts(boat.log) == [:measured(standard)]
+}
+
+test "a turn that keeps its speed gains ground" {
+  // 8 knots for 10 s, at a mean cosine of 0.8985 and not 0.7071.
+  expect verdicts(one_turn(Boat {}, 90.0, dip: 0.0).log)
+    == [:measured(Loss { entry: 0, turning: -7.9, recovery: 0 })]
+}
+
+test "slowing before the helm goes down is charged to the entry" {
+  var boat = one_turn(Boat {}, 90.0)
+  for at in 36..40 { boat.log[at].speed = 6 }
+
+  expect verdicts(boat.log) == [:measured(Loss { ..standard, entry: 2.9 })]
+}
+
+test "what the wind instruments read in the turn makes no difference" {
+  var boat = one_turn(Boat {}, 90.0)
+  for at in 41..50 { boat.log[at].wind_direction = 60 * degree }
+
+  expect verdicts(boat.log) == [:measured(standard)]
+}
+
+test "a vane that reads wide on each tack makes no difference" {
+  var boat = one_turn(Boat {}, 90.0)
+  for at in 0..boat.log.size {
+    boat.log[at].wind_direction = compass.from_degrees(if at < 45 { 4.0 } else { -4.0 })
+  }
+
+  expect verdicts(boat.log) == [:measured(standard)]
+}
+
+test "tacking on a header doesn't pass for good boat handling" {
+  var boat = Boat { wind: 5.0 }
+  boat.sail(40)
+  boat.sail(10, turn: 90.0, gain: -4.0, shift: -10.0)
+  boat.sail(20, gain: 4.0)
+  boat.sail(30)
+
+  expect verdicts(boat.log) == [:measured(standard)]
+}
+
+test "uneven sampling is weighed by time" {
+  boat = one_turn(Boat { hertz: 10 }, 90.0)
+  thinned = boat.log.filter(sample => sample.time.seconds() < 55 or sample.time.ms() % 1000 == 0)
+
+  expect verdicts(thinned) == verdicts(boat.log)
+  expect verdicts(thinned) is [:measured(loss)] and loss.total() == 15.7
+}
+
+// At one sample a second, the noise left in the mean wind scatters a figure by about a meter.
+test "waves and noise scatter the figure a little, but don't bias it" {
+  boat = one_turn(Boat { hertz: each(1, 10) }, 90.0)
+  errors = List.filled_by(100, seed => {
+    [:measured(loss)] = verdicts(boat.log_at_sea(seed)) else panic("no figure with seed {seed}")
+    loss.total() - standard.total()
+  })
+
+  expect errors.all(error => error.abs() < 4)
+  expect errors.sum().div(100, :half_even).abs() < 0.5
+}
+
+test "a figure needs twenty steady seconds before the entry" {
+  expect verdicts(one_turn(Boat {}, 90.0, lead_in_seconds: 25).log) == [:measured(standard)]
+  expect verdicts(one_turn(Boat {}, 90.0, lead_in_seconds: each(0, 24)).log)
+    == [:unmeasured(:unsteady)]
+
+  var boat = Boat { speed: 4.0 }
+  boat.sail(40, gain: 4.0)
+  expect verdicts(one_turn(boat, 90.0, lead_in_seconds: 0).log) == [:unmeasured(:unsteady)]
+}
+
+test "turns from or onto another leg get no figure" {
+  expect verdicts(one_turn(Boat { heading: 280.0 }, 125.0).log) == [:unmeasured(:reaching)]
+  expect verdicts(one_turn(Boat {}, 180.0).log) == [:unmeasured(:changed_course)]
+}
+
+test "an unfinished recovery gets no figure" {
+  var boat = Boat {}
+  boat.sail(40)
+  boat.sail(10, turn: 90.0, gain: -4.0)
+  boat.sail(10)
+  expect verdicts(boat.log) == [:unmeasured(:log_breaks_off)]
+  expect verdicts(one_turn(boat, -90.0, dip: 1.0, lead_in_seconds: 0).log)
+    == [:unmeasured(:back_to_back), :unmeasured(:back_to_back)]
+
+  boat.sail(100)
+  expect verdicts(boat.log) == [:unmeasured(:not_regained)]
+}

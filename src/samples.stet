@@ -73,3 +73,9 @@ pub fn mean_speed(run: [Sample]) -> Knots {
 
   mean(run.map(sample => sample.speed))
 }
+
+pub fn mean_wind_speed(run: [Sample]) -> Knots {
+  require not run.is_empty()
+
+  mean(run.map(sample => sample.wind_speed))
+}

@@ -57,3 +57,14 @@ pub fn Boat.log_at_sea(self, seed: Int) -> List<Sample> {
     }
   })
 }
+
+pub fn Boat.csv(self) -> Text {
+  var text = "time,heading,speed,wind_direction,wind_speed\n"
+  for sample in @log {
+    heading = F64(sample.heading) / F64(compass.degree)
+    wind = F64(sample.wind_direction) / F64(compass.degree)
+    text += "{sample.stamp},{heading},{sample.speed},{wind},{sample.wind_speed}\n"
+  }
+
+  text
+}

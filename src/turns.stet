@@ -21,6 +21,13 @@ pub type Outcome = completed | aborted | stalled
 // The boat turns from the sample `start` to the sample `end`, at first toward `direction`.
 pub data Turn { kind: Kind, outcome: Outcome, direction: Direction, start: Size, end: Size }
 
+pub type Side = port | starboard
+
+// The tack that the boat was on before the turn.
+pub fn Turn.from(self) -> Side {
+  if (@kind, @direction) is (:tack, :right) | (:gybe, :left) { :starboard } else { :port }
+}
+
 // How far a heading is to the right of straight upwind for a tack, or of downwind for a gybe.
 pub fn Kind.off_axis(self, heading: Bearing, wind: Bearing) -> Angle {
   compass.rotation(compass.bearing(wind + @axis), heading)

@@ -1,0 +1,129 @@
+// Lays out the ranked list for a terminal.
+import unicode
+import ./compass { degree }
+import ./losses { Loss, Meters }
+import ./maneuvers { Maneuver }
+import ./ranking { Listing }
+import ./samples { Knots, Sample }
+
+const legend = """
+  Wind, Speed (beforehand) and Lowest are in knots. Each phase shows how long it took and what it
+  lost. A loss is meters upwind for a tack and downwind for a gybe, and a negative one is a gain.
+  """
+
+// What helps a coach to see why one maneuver cost more than another.
+type Figures {
+  time: Text,
+  speed_before: Knots,
+  lowest_speed: Knots,
+  degrees: Int,  // The furthest that the boat turned, which for an aborted turn isn't at its end.
+  entry: Duration,
+  turning: Duration,
+  recovery: Duration,
+}
+
+fn Figures.new(log: [Sample], maneuver: Maneuver) -> Figures {
+  turn = maneuver.turn
+  turning = log[turn.start..=turn.end]
+  angles = turning.map(sample => compass.rotation(turning[0].heading, sample.heading).abs())
+  speeds = log[maneuver.start..=maneuver.end].map(sample => sample.speed)
+  Figures {
+    time: turning[0].stamp,
+    speed_before: samples.mean_speed(maneuvers.lead_in(log, maneuver.start)),
+    lowest_speed: speeds.min() else panic("a maneuver has samples"),
+    degrees: ((angles.max() else panic("a turn has samples")) + degree / 2) / degree,
+    entry: samples.duration(log[maneuver.start..=turn.start]),
+    turning: samples.duration(turning),
+    recovery: samples.duration(log[turn.end..=maneuver.end]),
+  }
+}
+
+fn loss_of(listing: Listing) -> Loss? {
+  if listing.verdict is :measured(loss) { loss } else { none }
+}
+
+fn phase_cell(span: Duration, lost: Meters?) -> Text {
+  seconds = "{span.float_seconds().to_fixed(0)}s"
+  meters = lost else return seconds
+  "{seconds} {meters.text().pad_start(5)}m"
+}
+
+const headings: List<Text> = [
+  "Time", "From", "Wind", "Speed", "Lowest", "Angle", "Entry", "Turning", "Recovery", "Loss",
+]
+
+fn cells(log: [Sample], listing: Listing) -> List<Text> {
+  figures = Figures(log, listing.maneuver)
+  loss = loss_of(listing)
+  [
+    figures.time,
+    listing.maneuver.turn.from().name,
+    "{listing.wind_speed}",
+    "{figures.speed_before}",
+    "{figures.lowest_speed}",
+    "{figures.degrees}°",
+    phase_cell(figures.entry, loss?.entry),
+    phase_cell(figures.turning, loss?.turning),
+    phase_cell(figures.recovery, loss?.recovery),
+    loss.map(lost => "{lost.total()}m") else "-",
+  ]
+}
+
+// Each row is a label, its `cells`, and perhaps a note.
+fn format_rows(rows: [List<Text>]) -> Text {
+  unicode.format_table(rows, [
+    :left,
+    :left,
+    :left,
+    :right,
+    :right,
+    :right,
+    :right,
+    :right,
+    :right,
+    :right,
+    :right,
+  ])
+}
+
+fn ranked_table(log: [Sample], title: Str, listings: [Listing]) -> Text {
+  totals = listings.filter_map(loss_of).map(loss => loss.total()).sorted()
+  median = (totals[(totals.size - 1) / 2] + totals[totals.size / 2]).div(2, :half_even)
+  var rows: List<List<Text>> = [["#"] + headings]
+  for index, listing in listings { rows.push(["{index + 1}"] + cells(log, listing)) }
+  "{title}, median loss {median}m\n{format_rows(rows)}"
+}
+
+fn unranked_table(log: [Sample], title: Str, listings: [Listing]) -> Text {
+  var rows: List<List<Text>> = [["Turn"] + headings]
+  for listing in listings {
+    turn = listing.maneuver.turn
+    var row: List<Text> = [if turn.outcome is :stalled { "stalled tack" } else { turn.kind.name }]
+    row += cells(log, listing)
+    if listing.verdict is :unmeasured(obstacle) and listing.section is not :back_to_back {
+      row.push(obstacle.text)
+    }
+
+    rows.push(row)
+  }
+
+  "{title}\n{format_rows(rows)}"
+}
+
+pub fn text(log: [Sample], listings: [Listing]) -> Text {
+  var parts: List<Text> = [
+    "{listings.size.with_noun("turn", "turns")} in {log.size.with_noun("sample", "samples")}\n",
+  ]
+  for group in listings.chunks_by(listing => listing.section) {
+    parts.push(match group[0].section {
+      :ranked(:tack, low, high) => ranked_table(log, "Tacks in {low} to {high} knots", group)
+      :ranked(:gybe, low, high) => ranked_table(log, "Gybes in {low} to {high} knots", group)
+      :aborted => unranked_table(log, "Aborted turns", group)
+      :back_to_back => unranked_table(log, "Back-to-back turns", group)
+      :unmeasured => unranked_table(log, "Other turns with no loss figure", group)
+    })
+  }
+
+  if not listings.is_empty() { parts.push("{legend}\n") }
+  parts.join("\n")
+}

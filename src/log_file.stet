@@ -3,6 +3,7 @@ import csv
 import time
 import ./compass { Bearing }
 import ./samples { Knots, Sample, Speed }
+import ./spikes
 
 pub table Column | abbreviation: Str | holds: Str {
   time           | "timestamp"       | "seconds, or a time such as 2027-01-07T13:05:00+13:00"
@@ -28,7 +29,12 @@ pub Problem is Shown {
   }
 }
 
-pub data Contents { samples: List<Sample> = [], incomplete_rows: Int = 0, repeated_times: Int = 0 }
+pub data Contents {
+  samples: List<Sample> = [],
+  incomplete_rows: Int = 0,
+  repeated_times: Int = 0,
+  compass_spikes: Int = 0,
+}
 
 // A column, and its position in this log's rows.
 type Field { column: Column, position: Size }
@@ -120,5 +126,8 @@ pub fn parse(text: Str) -> Contents {
     contents.samples.push(sample)
   }
 
+  kept = spikes.remove(contents.samples)
+  contents.compass_spikes = contents.samples.size - kept.size
+  contents.samples = kept
   contents
 }

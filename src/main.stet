@@ -25,6 +25,7 @@ fn warn(contents: Contents) {
   for (what, count) in [
     ("rows left out for a missing reading", contents.incomplete_rows),
     ("rows left out for a repeated time", contents.repeated_times),
+    ("rows left out for a spike in the heading", contents.compass_spikes),
     ("gaps in the log, where no turn can be seen", gaps),
   ] {
     if count > 0 { io.print_error("tack-cost: {what}: {count}") }

@@ -72,12 +72,16 @@ test "the bands can be narrower" with scenarios {
 test "what's missing from a log is reported" with scenarios {
   with_tool(() => {
     expect run_command("-", input: header) == CommandResult { stdout: "0 turns in 0 samples\n" }
-    expect run_command("-", input: header + "0,1,7,0,9\n0,1,7,0,9\n1,,7,0,9\n9,1,7,0,9\n")
+    expect run_command(
+      "-",
+      input: header + "0,1,7,0,9\n0,1,7,0,9\n1,,7,0,9\n2,180,7,0,9\n3,359,7,0,9\n9,1,7,0,9\n",
+    )
       == CommandResult {
-        stdout: "0 turns in 2 samples\n",
+        stdout: "0 turns in 3 samples\n",
         stderr: """
           tack-cost: rows left out for a missing reading: 1
           tack-cost: rows left out for a repeated time: 1
+          tack-cost: rows left out for a spike in the heading: 1
           tack-cost: gaps in the log, where no turn can be seen: 1
 
           """,

@@ -1,0 +1,26 @@
+// Finds headings that the boat never had. A compass may drop to 0 for a moment, and a logger that
+// averages 359° and 1° writes 180°, which would make passing north look like a whole circle.
+import ./compass { degree }
+import ./samples { Sample }
+
+const min_leap = 25 * degree
+const max_span = 2s
+
+// Whether the heading leaps away from `trusted`, and is over halfway back sooner than a boat could
+// be.
+fn is_spike(trusted: Sample, sample: Sample, later: [Sample]) -> Bool {
+  leap = compass.rotation(trusted.heading, sample.heading).abs()
+  if leap <= min_leap { return false }
+  soon = later[..later.partition_point(next => next.time - sample.time <= max_span)]
+  soon.any(next => compass.rotation(trusted.heading, next.heading).abs() * 2 < leap)
+}
+
+pub fn remove(log: [Sample]) -> List<Sample> {
+  var kept = List<Sample>()
+  for at, sample in log {
+    if kept.last() is some(trusted) and is_spike(trusted, sample, log[at + 1..]) { continue }
+    kept.push(sample)
+  }
+
+  kept
+}

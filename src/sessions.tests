@@ -1,0 +1,111 @@
+// Tries the whole analysis on generated sessions, most of which no sane crew would sail.
+import ./boat { Boat }
+import ./compass { degree }
+import ./log_file
+import ./maneuvers
+import ./ranking
+import ./report
+import ./samples { Sample }
+
+type Seconds = Int where 1 <= it <= 40
+type Degrees = Int where -200 <= it <= 200
+type Pace = Int where 0 <= it <= 50
+
+type Step =
+  | hold(Seconds)
+  | steer(Seconds, Degrees)
+  | shift(Seconds, Degrees)
+  | reach_speed(Seconds, Pace)
+  | cross_wind
+  | silence(Seconds)
+
+fn sail(steps: [Step]) -> Boat {
+  var boat = Boat { heading: 315.5 }
+  for step in steps {
+    match step {
+      :hold(seconds) => boat.sail(seconds)
+      :steer(seconds, degrees) => boat.sail(seconds, turn: F64(degrees))
+      :shift(seconds, degrees) => boat.sail(seconds, shift: F64(degrees))
+      :reach_speed(seconds, knots) => boat.sail(seconds, gain: F64(knots) - boat.speed)
+      :cross_wind => {
+        to_wind =
+          compass.rotation(compass.from_degrees(boat.heading), compass.from_degrees(boat.wind))
+        boat.sail(30)
+        boat.maneuver(
+          F64(compass.rotation(0, compass.bearing(2 * to_wind)) / degree),
+          dip: boat.speed / 2.0,
+        )
+      }
+      :silence(seconds) => boat.now += 1s * seconds
+    }
+  }
+
+  boat
+}
+
+test "any session is reported, with a row for each turn" (steps: List<Step>) {
+  log = log_file.parse(sail(steps).csv()).samples
+  expect report.text(log, ranking.rank(log, 5)).count("°") == maneuvers.find(log).size
+}
+
+test "it makes no difference where north is" (steps: List<Step>, offset: Degrees) {
+  log = sail(steps).log
+  rotated = log.map(sample => Sample {
+    ..sample,
+    heading: compass.bearing(sample.heading + offset * degree),
+    wind_direction: compass.bearing(sample.wind_direction + offset * degree),
+  })
+
+  expect report.text(rotated, ranking.rank(rotated, 5)) == report.text(log, ranking.rank(log, 5))
+}
+
+// Where the boat is at each sample, in meters east and north, by dead reckoning.
+fn track(log: [Sample]) -> List<(F64, F64)> {
+  var positions: List<(F64, F64)> = [(0.0, 0.0)], east = 0.0, north = 0.0
+  for at in 1..log.size {
+    for sample in log[at - 1..=at] {
+      meters =
+        F64(sample.speed) * 0.514444 * (log[at].time - log[at - 1].time).float_seconds() / 2.0
+      heading = (F64(sample.heading) / 1e6).to_radians()
+      east += meters * heading.sin()
+      north += meters * heading.cos()
+    }
+
+    positions.push((east, north))
+  }
+
+  positions
+}
+
+test "a loss is the lead of a ghost boat that sailed on" (steps: List<Step>, seed: Int) {
+  log = sail(steps).log_at_sea(seed)
+  positions = track(log)
+  listings = ranking.rank(log, 5)
+  for listing in listings {
+    :measured(loss) = listing.verdict else continue
+    maneuver = listing.maneuver
+    began = log[maneuver.start].time
+    first = log.find_last_where(sample => sample.time <= began - 20s) else panic("no lead-in")
+    (earlier, start, end) = (positions[first], positions[maneuver.start], positions[maneuver.end])
+    scale =
+      (log[maneuver.end].time - began).float_seconds() / (began - log[first].time).float_seconds()
+    east = start.0 + (start.0 - earlier.0) * scale - end.0
+    north = start.1 + (start.1 - earlier.1) * scale - end.1
+    wind = (F64(maneuver.wind) / 1e6).to_radians()
+    upwind = east * wind.sin() + north * wind.cos()
+    lead = if maneuver.turn.kind is :tack { upwind } else { -upwind }
+    expect (F64(loss.total()) - lead).abs() < 0.06
+
+    // The sailing that the ghost copies is no part of another maneuver.
+    expect not listings.any(other => first < other.maneuver.end <= maneuver.start)
+  }
+}
+
+test "a damaged log is refused or analyzed, and never crashes" (position: u16, new_byte: u8?) {
+  var input = sail([:cross_wind, :hold(10)]).csv().into_bytes()
+  index = Int(position) % input.size
+  if new_byte is some(byte) { input[index] = byte } else { input.truncate(index) }
+
+  contents = log_file.parse(input.utf8_lossy()) catch _ { return }
+  expect report.text(contents.samples, ranking.rank(contents.samples, 5)).contains("sample")
+}

@@ -10,6 +10,7 @@ import ./samples
 data Options {
   log: cli.FileOrDash,          // CSV with time, heading, speed, wind_direction and wind_speed
   band: ranking.BandWidth = 5,  // how wide each band of wind strength is
+  csv: Bool,                    // print the list as CSV
 }
 
 Options is cli.Cli { log as "LOG", band as "--band KNOTS" }
@@ -45,8 +46,9 @@ fn main() -> u8 {
   contents = log_file.parse(bytes.utf8_lossy()) catch e { return stop(1, "{e}") }
   warn(contents)
 
-  listings = ranking.rank(contents.samples, options.band)
-  output = report.text(contents.samples, listings)
+  log = contents.samples
+  listings = ranking.rank(log, options.band)
+  output = if options.csv { report.spreadsheet(log, listings) } else { report.text(log, listings) }
   io.with_stdout(add => add(output)) catch e { return stop(3, "the output is incomplete: {e}") }
 
   0

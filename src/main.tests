@@ -62,6 +62,24 @@ test "a session's report" with scenarios {
   })
 }
 
+test "the same list as CSV" with scenarios {
+  expected = [
+    "section,rank,time,turn,outcome,from,wind_knots,speed_before_knots,lowest_speed_knots,"
+      + "angle_degrees,entry_seconds,turning_seconds,recovery_seconds,"
+      + "entry_meters,turning_meters,recovery_meters,loss_meters,note",
+    "Tacks in 10 to 15 knots,1,120,tack,completed,starboard,12.0,8.00,8.00,90,5,10,0,0.0,-7.9,0.0,-7.9,",
+    "Tacks in 10 to 15 knots,2,60,tack,completed,port,12.0,8.00,4.00,90,5,10,18,0.0,1.4,14.4,15.8,",
+    "Gybes in 10 to 15 knots,1,240,gybe,completed,port,12.0,8.00,4.00,90,5,10,18,0.0,1.4,14.4,15.8,",
+    "Aborted turns,,300,gybe,aborted,starboard,12.0,8.00,4.00,45,5,15,18,0.0,-3.1,14.4,11.3,",
+    "Back-to-back turns,,365,gybe,completed,starboard,12.0,8.00,8.00,90,5,10,0,,,,,too close to another turn",
+    "Back-to-back turns,,375,gybe,completed,port,12.0,8.00,4.00,90,0,10,18,,,,,too close to another turn",
+    "Other turns with no loss figure,,0,tack,completed,starboard,12.0,8.00,4.00,90,0,10,18,,,,,no steady sailing before it",
+  ]
+  with_tool(() => {
+    expect run_command("practice.csv --csv") == CommandResult { stdout: expected.join("\n") + "\n" }
+  })
+}
+
 test "the bands can be narrower" with scenarios {
   with_tool(() => {
     expect run_command("practice.csv --band 2").stdout.contains("Tacks in 12 to 14 knots")

@@ -9,7 +9,7 @@ import ./turns { Kind }
 pub type BandWidth = Int where 1 <= it <= 200
 
 // The wind is rounded before it's banded, so that a turn never shows a wind outside its band.
-type WindSpeed = Decimal(1)
+pub type WindSpeed = Decimal(1)
 
 // A band runs from `low` knots up to, but not including, `high`.
 pub type Section = ranked(kind: Kind, low: Int, high: Int) | aborted | back_to_back | unmeasured

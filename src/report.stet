@@ -1,9 +1,10 @@
-// Lays out the ranked list for a terminal.
+// Lays out the ranked list for a terminal or a spreadsheet.
+import csv
 import unicode
 import ./compass { degree }
 import ./losses { Loss, Meters }
 import ./maneuvers { Maneuver }
-import ./ranking { Listing }
+import ./ranking { Listing, Section }
 import ./samples { Knots, Sample }
 
 const legend = """
@@ -40,6 +41,16 @@ fn Figures.new(log: [Sample], maneuver: Maneuver) -> Figures {
 
 fn loss_of(listing: Listing) -> Loss? {
   if listing.verdict is :measured(loss) { loss } else { none }
+}
+
+fn title(section: Section) -> Text {
+  match section {
+    :ranked(:tack, low, high) => "Tacks in {low} to {high} knots"
+    :ranked(:gybe, low, high) => "Gybes in {low} to {high} knots"
+    :aborted => "Aborted turns"
+    :back_to_back => "Back-to-back turns"
+    :unmeasured => "Other turns with no loss figure"
+  }
 }
 
 fn phase_cell(span: Duration, lost: Meters?) -> Text {
@@ -86,15 +97,15 @@ fn format_rows(rows: [List<Text>]) -> Text {
   ])
 }
 
-fn ranked_table(log: [Sample], title: Str, listings: [Listing]) -> Text {
+fn ranked_table(log: [Sample], listings: [Listing]) -> Text {
   totals = listings.filter_map(loss_of).map(loss => loss.total()).sorted()
   median = (totals[(totals.size - 1) / 2] + totals[totals.size / 2]).div(2, :half_even)
   var rows: List<List<Text>> = [["#"] + headings]
   for index, listing in listings { rows.push(["{index + 1}"] + cells(log, listing)) }
-  "{title}, median loss {median}m\n{format_rows(rows)}"
+  "{title(listings[0].section)}, median loss {median}m\n{format_rows(rows)}"
 }
 
-fn unranked_table(log: [Sample], title: Str, listings: [Listing]) -> Text {
+fn unranked_table(log: [Sample], listings: [Listing]) -> Text {
   var rows: List<List<Text>> = [["Turn"] + headings]
   for listing in listings {
     turn = listing.maneuver.turn
@@ -107,7 +118,7 @@ fn unranked_table(log: [Sample], title: Str, listings: [Listing]) -> Text {
     rows.push(row)
   }
 
-  "{title}\n{format_rows(rows)}"
+  "{title(listings[0].section)}\n{format_rows(rows)}"
 }
 
 pub fn text(log: [Sample], listings: [Listing]) -> Text {
@@ -115,15 +126,76 @@ pub fn text(log: [Sample], listings: [Listing]) -> Text {
     "{listings.size.with_noun("turn", "turns")} in {log.size.with_noun("sample", "samples")}\n",
   ]
   for group in listings.chunks_by(listing => listing.section) {
-    parts.push(match group[0].section {
-      :ranked(:tack, low, high) => ranked_table(log, "Tacks in {low} to {high} knots", group)
-      :ranked(:gybe, low, high) => ranked_table(log, "Gybes in {low} to {high} knots", group)
-      :aborted => unranked_table(log, "Aborted turns", group)
-      :back_to_back => unranked_table(log, "Back-to-back turns", group)
-      :unmeasured => unranked_table(log, "Other turns with no loss figure", group)
-    })
+    parts.push(
+      if group[0].section is :ranked(_, _, _) {
+        ranked_table(log, group)
+      } else {
+        unranked_table(log, group)
+      }
+    )
   }
 
   if not listings.is_empty() { parts.push("{legend}\n") }
   parts.join("\n")
+}
+
+// A cell that doesn't apply is left empty.
+data Row {
+  section: Text,
+  rank: Int?,
+  time: Text,
+  turn: Text,
+  outcome: Text,
+  from: Text,
+  wind_knots: ranking.WindSpeed,
+  speed_before_knots: Knots,
+  lowest_speed_knots: Knots,
+  angle_degrees: Int,
+  entry_seconds: F64,
+  turning_seconds: F64,
+  recovery_seconds: F64,
+  entry_meters: Meters?,
+  turning_meters: Meters?,
+  recovery_meters: Meters?,
+  loss_meters: Meters?,
+  note: Text?,
+}
+
+Row is csv.Csv
+
+fn Row.new(log: [Sample], listing: Listing, place: Int) -> Row {
+  turn = listing.maneuver.turn
+  figures = Figures(log, listing.maneuver)
+  loss = loss_of(listing)
+  Row {
+    section: title(listing.section),
+    rank: if listing.section is :ranked(_, _, _) { place } else { none },
+    time: figures.time,
+    turn: turn.kind.name,
+    outcome: turn.outcome.name,
+    from: turn.from().name,
+    wind_knots: listing.wind_speed,
+    speed_before_knots: figures.speed_before,
+    lowest_speed_knots: figures.lowest_speed,
+    angle_degrees: figures.degrees,
+    entry_seconds: figures.entry.float_seconds(),
+    turning_seconds: figures.turning.float_seconds(),
+    recovery_seconds: figures.recovery.float_seconds(),
+    entry_meters: loss?.entry,
+    turning_meters: loss?.turning,
+    recovery_meters: loss?.recovery,
+    loss_meters: loss?.total(),
+    note: if listing.verdict is :unmeasured(obstacle) { obstacle.text } else { none },
+  }
+}
+
+pub fn spreadsheet(log: [Sample], listings: [Listing]) -> Text {
+  // The only text from the log is a time that has been parsed, so no cell can be a formula.
+  var writer = csv.Writer.for_programs(',', line_ending: :lf)
+  writer.write_header<Row>()
+  for group in listings.chunks_by(listing => listing.section) {
+    for index, listing in group { writer.write_record(Row(log, listing, index + 1)) }
+  }
+
+  writer.take_text()
 }

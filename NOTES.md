@@ -3,7 +3,11 @@
 ## Open questions
 - **What does the team's logger write?** The spec names no format, so the log is CSV with true wind.
   NMEA sentences and apparent wind aren't read.
-- **Do the thresholds suit the boat?** The spec gives none, and there was no real log to try.
+- **Do the thresholds suit the boat?** The spec gives none, and there was no real log to try. They
+  were chosen on a simulated keelboat. Running almost square in big waves is the doubtful case: a
+  gybe through less than about 25° may be missed, and a yaw of that size may pass for one.
+- **Does "regained speed" mean boat speed?** It's taken to, and not progress along the wind. So a boat
+  that sails low to build speed isn't charged for staying low once the speed is back.
 
 ## Rules that must always hold
 1. A wind shift without a change of heading never counts as a turn.
@@ -12,3 +16,31 @@
 4. A turn with no steady sailing before it gets no loss figure.
 5. A loss is the progress along the wind that steady sailing would have made, less what the boat made.
 6. Every turn that's found is listed once, and an aborted or back-to-back turn is never ranked.
+
+## Other rules
+Reading
+- A row with a blank or NaN reading, or the same time as the row before, is left out and counted.
+- So is a heading that leaps over 25°, and is more than halfway back within 2 seconds.
+- Any other bad row, or a time that goes backward, stops the run. Speeds are 0 to 200 knots, and angles -180° to 360°.
+- More than 5 seconds between samples is a gap. Nothing is found or measured across one.
+
+Finding turns
+- The heading has to swing by 15°, plus 1° for each second that it takes.
+- The swing has to come within 20° of head to wind, or 10° of dead downwind, by the wind both before and after it.
+- A boat may hang there for 60 seconds in a tack, or 10 in a gybe, and still make one turn.
+- A turn that goes back to its old tack from there is aborted. A tack that stays there is stalled, and is listed with the aborted turns.
+- Bearing away onto a run, or from head to wind, isn't a turn.
+- A turn ends at a beam reach at the latest, so a penalty circle is a tack and a gybe.
+
+Measuring
+- In steady sailing the heading stays within 10° of its mean, and the wind within 20°. The speed is at least 1 knot and three quarters of its peak, and its two halves' means are within 5%.
+- Progress is measured along the direction midway between the wind before the maneuver and after it, so that a shift isn't credited to the crew. Gusts, leeway and current aren't allowed for.
+- A turn is back to back if it starts within 25 seconds of the end of the last maneuver, or if the next turn cuts off its recovery. It gets no figure. A turn that had fully recovered is still ranked.
+- An aborted turn gets a figure on the same terms as any other. If it's also back to back, it's listed as aborted.
+- There's no figure for a turn that starts over 70° from straight upwind or downwind, or that passes a beam reach before it has recovered, as at a mark.
+- Nor is there one if the log breaks off first, or the speed isn't back in 90 seconds. The recovery then ends where the boat settled, if it did.
+
+Listing
+- A turn's wind strength is the mean over the 20 seconds before its entry, to a tenth of a knot. 10.0 is in the band from 10 to 15.
+- Equal losses, and turns that are set apart, are in order of time.
+- A turn's time is when the heading began to swing, as the log wrote it. Its angle is the furthest that the heading got from there, up to 180°.

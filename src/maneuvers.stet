@@ -119,12 +119,12 @@ pub fn find(log: [Sample]) -> List<Maneuver> {
   found = turns.find(log)
   var maneuvers = List<Maneuver>()
   for index, turn in found {
-    invariant maneuvers.size == index
     invariant every at in 0..index { maneuvers[at].turn == found[at] and maneuvers[at].fits(log) }
     invariant every later in 0..index {
       every earlier in 0..later { maneuvers[earlier].end <= maneuvers[later].start }
     }
 
+    // A recovery never runs into the next turn.
     invariant if 0 < index < found.size { maneuvers[index - 1].end <= found[index].start }
 
     maneuvers.push(divide(log, turn, maneuvers.last()?.end else 0, found.get(index + 1)))

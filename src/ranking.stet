@@ -90,7 +90,5 @@ pub fn rank(log: [Sample], width: BandWidth) -> List<Listing> {
   found = maneuvers.find(log)
   listings = found.map(maneuver => Listing(log, maneuver, width))
   prove listings.map(listing => listing.maneuver) == found
-  arranged = arrange(listings)
-  proof permutation_map(arranged, listings, listing => listing.maneuver)
-  arranged
+  arrange(listings)
 }

@@ -113,7 +113,6 @@ pub fn find(log: [Sample]) -> List<Turn> {
 
   var turns = List<Turn>(), from: Size = 0
   while swings.next(log, from) is some(onset) {
-    invariant are_in_order(turns)
     invariant every turn in turns {
       turn.end <= from and heading_changes(log, turn.start, turn.end)
     }

@@ -1,6 +1,6 @@
 // Divides each turn into entry, turning and recovery.
 import ./compass { Bearing, right_angle }
-import ./samples { Sample, reach_ahead, reach_back }
+import ./samples { Sample, has_no_gap, reach_ahead, reach_back }
 import ./steady
 import ./turns { Turn }
 
@@ -43,6 +43,7 @@ pub fn lead_in(log: [Sample], start: Size) -> [Sample] {
 fn recover(log: [Sample], turn: Turn, before: [Sample]) -> (Size, Recovery) {
   require turn.end < log.size
   claim turn.end <= result.0 < log.size
+  claim has_no_gap(log, turn.end, result.0)
 
   wind = samples.mean_wind_direction(before)
   target = (samples.mean_speed(before) * regained_percent).div(100, :up)
@@ -90,6 +91,7 @@ fn divide(log: [Sample], turn: Turn, last_end: Size, next: Turn?) -> Maneuver {
   require if next is some(later) { turn.end <= later.start < log.size }
   claim result.turn == turn and result.fits(log) and last_end <= result.start
   claim if next is some(later) { result.end <= later.start }
+  claim has_no_gap(log, result.start, turn.start) and has_no_gap(log, turn.end, result.end)
 
   start = max(last_end, reach_back(log, turn.start, entry_span))
   until_next = if next is some(later) { log[..=later.start] } else { log }
@@ -106,6 +108,7 @@ fn divide(log: [Sample], turn: Turn, last_end: Size, next: Turn?) -> Maneuver {
 pub fn find(log: [Sample]) -> List<Maneuver> {
   claim result.map(maneuver => maneuver.turn) == turns.find(log)
   claim every maneuver in result { maneuver.fits(log) }
+  claim every maneuver in result { has_no_gap(log, maneuver.start, maneuver.end) }
 
   // No sample belongs to two maneuvers.
   claim every a in 0..result.size {

@@ -87,6 +87,13 @@ pub fn rank(log: [Sample], width: BandWidth) -> List<Listing> {
     }
   }
 
+  // There's no gap in a maneuver, or in the sailing before it that it's compared with.
+  claim every listing in result {
+    maneuver = listing.maneuver
+    first = maneuver.start + 1 - maneuvers.lead_in(log, maneuver.start).size
+    samples.has_no_gap(log, first, maneuver.end)
+  }
+
   found = maneuvers.find(log)
   listings = found.map(maneuver => Listing(log, maneuver, width))
   prove listings.map(listing => listing.maneuver) == found

@@ -20,6 +20,31 @@ pub data Sample {
 
 pub fn is_gap(earlier: Sample, later: Sample) -> Bool { later.time - earlier.time > max_interval }
 
+// There's no gap anywhere from the sample `first` to the sample `last`.
+pub spec fn has_no_gap(log: [Sample], first: Int, last: Int) -> Bool {
+  0 <= first <= last < log.size
+    and every at in first..last { log[at + 1].time - log[at].time <= 5s }
+}
+
+// `first` is the latest sample that's `span` or more before `at`, or else the earliest that can be
+// reached without crossing a gap.
+pub spec fn reaches_back(log: [Sample], at: Int, span: Duration, first: Int) -> Bool {
+  has_no_gap(log, first, at)
+    and (first == 0
+      or log[first].time - log[first - 1].time > 5s
+      or log[at].time - log[first].time >= span)
+    and every nearer in first + 1..=at { log[at].time - log[nearer].time < span }
+}
+
+// The same, looking forward.
+pub spec fn reaches_ahead(log: [Sample], at: Int, span: Duration, last: Int) -> Bool {
+  has_no_gap(log, at, last)
+    and (last + 1 == log.size
+      or log[last + 1].time - log[last].time > 5s
+      or log[last].time - log[at].time >= span)
+    and every nearer in at..last { log[nearer].time - log[at].time < span }
+}
+
 pub fn duration(run: [Sample]) -> Duration {
   require not run.is_empty()
 
@@ -30,6 +55,7 @@ pub fn duration(run: [Sample]) -> Duration {
 pub fn reach_back(log: [Sample], at: Size, span: Duration) -> Size {
   require at < log.size
   claim result <= at
+  claim reaches_back(log, at, span, result)
 
   var first = at
   while first > 0 and log[at].time - log[first].time < span {
@@ -44,6 +70,7 @@ pub fn reach_back(log: [Sample], at: Size, span: Duration) -> Size {
 pub fn reach_ahead(log: [Sample], at: Size, span: Duration) -> Size {
   require at < log.size
   claim at <= result < log.size
+  claim reaches_ahead(log, at, span, result)
 
   var last = at
   while last + 1 < log.size and log[last].time - log[at].time < span {

@@ -59,6 +59,34 @@ test "it makes no difference where north is" (steps: List<Step>, offset: Degrees
   expect report.text(rotated, ranking.rank(rotated, 5)) == report.text(log, ranking.rank(log, 5))
 }
 
+// The report's rows, without their places in the ranking.
+fn rows(log: [Sample]) -> List<Text> {
+  ranking.rank(log, 5).map(listing => report.spreadsheet(log, [listing])).sorted()
+}
+
+test "what's on one side of a gap makes no difference to the other" (
+  steps: List<Step>,
+  position: u16,
+) {
+  var log = sail([Step.cross_wind] + steps).log
+  cut = Int(position) % log.size
+  for at in cut..log.size { log[at].time += 25s }
+
+  expect rows(log) == (rows(log[..cut]) + rows(log[cut..])).sorted()
+}
+
+test "the shortest gap costs a turn its figure, from the steady sailing to the end of the recovery" {
+  // The turn is from 30 to 40 seconds, and the speed is back at 58 and has been held by 63.
+  whole = sail([:cross_wind, :hold(30)]).log
+  for cut in 1..whole.size {
+    var log = copy whole
+    for at in cut..log.size { log[at].time += 4s + 1us }
+
+    has_figure = ranking.rank(log, 5).any(listing => listing.verdict is :measured(_))
+    expect has_figure == (cut <= 5 or cut > 63)
+  }
+}
+
 // Where the boat is at each sample, in meters east and north, by dead reckoning.
 fn track(log: [Sample]) -> List<(F64, F64)> {
   var positions: List<(F64, F64)> = [(0.0, 0.0)], east = 0.0, north = 0.0

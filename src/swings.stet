@@ -4,7 +4,7 @@
 // swing runs from the lead's low point to its high point. Yaw and compass noise cancel out of a
 // lead, so this needs no smoothing, and works alike at any sample rate.
 import ./compass { apart, degree }
-import ./samples { Sample }
+import ./samples { Sample, has_no_gap }
 
 const wander_per_second = 1 * degree
 
@@ -52,11 +52,16 @@ pub fn next(log: [Sample], from: Size) -> Swing? {
     from <= swing.start and heading_changes(log, swing.start, swing.end)
   }
 
+  claim if result is some(swing) { has_no_gap(log, swing.start, swing.end) }
+
   var left = Swing { direction: :left, start: from, end: from }
   var right = Swing { direction: :right, start: from, end: from }
   while left.end + 1 < log.size {
     invariant left.end == right.end and from <= left.start and from <= right.start
     invariant is_real(left, log) and is_real(right, log)
+    invariant if from < log.size {
+      has_no_gap(log, left.start, left.end) and has_no_gap(log, right.start, right.end)
+    }
 
     left.advance(log)
     right.advance(log)
@@ -80,9 +85,12 @@ spec fn is_real(swing: Swing, log: [Sample]) -> Bool {
 pub fn Swing.follow(self, log: [Sample], max_angle: Int) -> Swing {
   require @end < log.size
   claim result.start == @start and @end <= result.end < log.size
+  claim has_no_gap(log, @end, result.end)
 
   var best = self, trial = self
   while best.angle <= max_angle and trial.end + 1 < log.size {
+    invariant @end <= best.end <= trial.end and has_no_gap(log, @end, trial.end)
+
     if samples.is_gap(log[trial.end], log[trial.end + 1]) { break }
     trial = trial.longer(log)
     if trial.lead(log) > best.lead(log) { best = trial }

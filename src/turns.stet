@@ -1,7 +1,7 @@
 // Decides which swings of the heading are tacks and gybes. Only a swing can begin a turn, so the
 // wind alone never does.
 import ./compass { Angle, Bearing, apart, degree, half_circle, right_angle }
-import ./samples { Sample }
+import ./samples { Sample, has_no_gap }
 import ./swings { Direction, Swing, heading_changes }
 
 // Wind instruments read badly while the boat turns, so the wind is averaged over this long on each
@@ -54,9 +54,12 @@ fn Attempt.past_wind(self, log: [Sample], at: Size) -> Int {
 fn Attempt.end(self, log: [Sample], first_swing: Swing) -> Size {
   require first_swing.end < log.size
   claim first_swing.end <= result < log.size
+  claim has_no_gap(log, first_swing.end, result)
 
   var end = first_swing.end
   loop {
+    invariant has_no_gap(log, first_swing.end, end)
+
     past = @past_wind(log, end)
     if past.abs() > @kind.zone { return end }
     swing = swings.next(log, end) else return end
@@ -85,6 +88,7 @@ fn Attempt.outcome(self, past: Int) -> Outcome? {
 fn follow(log: [Sample], onset: Swing) -> (Turn?, Size) {
   require onset.end < log.size
   claim onset.end <= result.1 < log.size
+  claim has_no_gap(log, onset.end, result.1)
   claim if result.0 is some(turn) { turn.start == onset.start and turn.end == result.1 }
 
   // Stopping at the beam reach beyond the wind splits a penalty circle into a tack and a gybe.
@@ -110,6 +114,7 @@ pub spec fn are_in_order(turns: [Turn]) -> Bool {
 pub fn find(log: [Sample]) -> List<Turn> {
   claim every turn in result { heading_changes(log, turn.start, turn.end) }
   claim are_in_order(result)
+  claim every turn in result { has_no_gap(log, turn.start, turn.end) }
 
   var turns = List<Turn>(), from: Size = 0
   while swings.next(log, from) is some(onset) {

@@ -38,6 +38,15 @@ fn stop(exit_code: u8, message: Str) -> u8 {
 }
 
 fn main() -> u8 {
+  // Each report is given the list just as it was ranked.
+  claim before report.text(shown, listed) {
+    last ranking.rank(analyzed, _) returned ranked and analyzed == shown and ranked == listed
+  }
+
+  claim before report.spreadsheet(shown, listed) {
+    last ranking.rank(analyzed, _) returned ranked and analyzed == shown and ranked == listed
+  }
+
   options = cli.read<Options>("tack-cost") catch e { return cli.report(e) }
   bytes = io.reader_or_stdin(options.log.path()).read_all() catch e { return stop(2, "{e}") }
 

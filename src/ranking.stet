@@ -1,7 +1,7 @@
 // Decides where in the list each maneuver goes.
 import ./losses { Meters, Verdict }
 import ./maneuvers { Maneuver }
-import ./samples { Knots, Sample }
+import ./samples { Sample }
 import ./steady
 import ./turns { Kind }
 
@@ -16,6 +16,11 @@ pub type Section = ranked(kind: Kind, low: Int, high: Int) | aborted | back_to_b
 
 pub data Listing { section: Section, maneuver: Maneuver, verdict: Verdict, wind_speed: WindSpeed }
 
+// Bands start at multiples of their width, so a wind is in just one.
+spec fn is_band_of(wind_speed: WindSpeed, low: Int, high: Int, width: BandWidth) -> Bool {
+  low * 10 <= wind_speed.units < high * 10 and high - low == width and low % width == 0
+}
+
 fn section(
   maneuver: Maneuver,
   verdict: Verdict,
@@ -27,7 +32,7 @@ fn section(
       and not maneuver.is_back_to_back
       and verdict is :measured(_))
   claim if result is :ranked(kind, low, high) {
-    kind == maneuver.turn.kind and low * 10 <= wind_speed.units < high * 10 and high - low == width
+    kind == maneuver.turn.kind and is_band_of(wind_speed, low, high, width)
   }
 
   if maneuver.turn.outcome is not :completed { return :aborted }
@@ -37,48 +42,94 @@ fn section(
   :ranked(maneuver.turn.kind, low, low + width)
 }
 
+// `mean` is the run's mean wind speed, to the nearest tenth of a knot.
+spec fn is_mean_wind_speed(mean: WindSpeed, run: [Sample]) -> Bool {
+  hundredths = run.sum(sample => sample.wind_speed.units)
+  (mean.units * 10 * run.size - hundredths).abs() <= 5 * run.size
+}
+
+fn mean_wind_speed(run: [Sample]) -> WindSpeed {
+  claim is_mean_wind_speed(result, run)
+
+  hundredths = run.sum(sample => sample.wind_speed.units)
+  WindSpeed.from_ratio(hundredths, 100 * run.size, :half_up) else panic("the run has samples")
+}
+
 fn Listing.new(log: [Sample], maneuver: Maneuver, width: BandWidth) -> Listing {
   verdict = losses.measure(log, maneuver)
-  mean_wind = samples.mean_wind_speed(maneuvers.lead_in(log, maneuver.start))
-  wind_speed = WindSpeed.from_decimal(mean_wind, :half_up) else panic("rounding can't overflow")
+  wind_speed = mean_wind_speed(maneuvers.lead_in(log, maneuver.start))
   Listing { section: section(maneuver, verdict, wind_speed, width), maneuver, verdict, wind_speed }
 }
 
-fn Listing.sort_key(self) -> (Int, Int, Int, Meters) {
+fn Listing.sort_key(self) -> (Int, Int, Int, Int, Meters) {
   match (@section, @verdict) {
-    (:ranked(kind, low, _), :measured(loss)) => (0, Int(kind), low, loss.total())
+    (:ranked(kind, low, high), :measured(loss)) => (0, Int(kind), low, high, loss.total())
     (:ranked(_, _, _), :unmeasured(_)) => panic("a ranked turn has a loss")
-    (:aborted, _) => (1, 0, 0, 0)
-    (:back_to_back, _) => (2, 0, 0, 0)
-    (:unmeasured, _) => (3, 0, 0, 0)
+    (:aborted, _) => (1, 0, 0, 0, 0)
+    (:back_to_back, _) => (2, 0, 0, 0, 0)
+    (:unmeasured, _) => (3, 0, 0, 0, 0)
+  }
+}
+
+// No turn is ranked above one in its band that lost less.
+spec fn is_in_order_of_loss(listings: [Listing]) -> Bool {
+  every lower in 0..listings.size {
+    every upper in 0..lower {
+      if listings[upper].section is :ranked(_, _, _)
+          and listings[upper].section == listings[lower].section
+          and listings[upper].verdict is :measured(better)
+          and listings[lower].verdict is :measured(worse) {
+        better.total() <= worse.total()
+      }
+    }
+  }
+}
+
+// The report starts a new table, ranked from 1 again, wherever the section changes.
+spec fn keeps_sections_together(listings: [Listing]) -> Bool {
+  every lower in 0..listings.size {
+    every upper in 0..lower {
+      if listings[upper].section == listings[lower].section {
+        every at in upper..lower { listings[at].section == listings[lower].section }
+      }
+    }
   }
 }
 
 // Puts each section's turns together. Those that aren't ranked, or that tie, keep their order.
 fn arrange(listings: [Listing]) -> List<Listing> {
   claim is_permutation(result, listings)
-
-  // No turn is ranked above one in its band that lost less.
-  claim every lower in 0..result.size {
-    every upper in 0..lower {
-      if result[upper].section is :ranked(_, _, _)
-          and result[upper].section == result[lower].section
-          and result[upper].verdict is :measured(better)
-          and result[lower].verdict is :measured(worse) {
-        better.total() <= worse.total()
-      }
-    }
-  }
+  claim is_in_order_of_loss(result) and keeps_sections_together(result)
 
   listings.sorted_by(listing => listing.sort_key())
 }
 
 pub fn rank(log: [Sample], width: BandWidth) -> List<Listing> {
   claim is_permutation(result.map(listing => listing.maneuver), maneuvers.find(log))
+  claim is_in_order_of_loss(result) and keeps_sections_together(result)
+
+  // A turn fits just one of these, so every completed turn that has a figure is ranked.
   claim every listing in result {
-    if listing.section is :ranked(_, _, _) {
-      listing.maneuver.turn.outcome is :completed and not listing.maneuver.is_back_to_back
+    maneuver = listing.maneuver
+    is_completed = maneuver.turn.outcome is :completed
+    is_clean = is_completed and not maneuver.is_back_to_back
+    match listing.section {
+      :ranked(_, _, _) => is_clean and listing.verdict is :measured(_)
+      :unmeasured => is_clean and listing.verdict is :unmeasured(_)
+      :back_to_back => is_completed and maneuver.is_back_to_back
+      :aborted => not is_completed
     }
+  }
+
+  // A turn is ranked with its own kind, in the band that holds the mean wind before it.
+  claim every listing in result {
+    if listing.section is :ranked(kind, low, high) {
+      kind == listing.maneuver.turn.kind and is_band_of(listing.wind_speed, low, high, width)
+    }
+  }
+
+  claim every listing in result {
+    is_mean_wind_speed(listing.wind_speed, maneuvers.lead_in(log, listing.maneuver.start))
   }
 
   claim every listing in result {

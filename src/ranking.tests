@@ -32,6 +32,13 @@ test "a wind that shows as 10.0 is in the band from 10" {
     == [(:ranked(:tack, 8, 10), 30), (:ranked(:tack, 10, 12), 90)]
 }
 
+test "a mean wind of 9.946 is in the band below 10" {
+  var boat = beat([(10.0, 4.0)])
+  boat.log[15].wind_speed = 8.87  // One of the 21 samples before the entry.
+
+  expect places(boat) == [(:ranked(:tack, 5, 10), 30)]
+}
+
 test "gybes are ranked after tacks, and the rest are set apart" {
   var boat = beat([])
   boat.maneuver(180.0)  // A tack straight into a bear-away.

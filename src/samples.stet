@@ -93,16 +93,11 @@ pub fn mean_wind_direction(run: [Sample]) -> Bearing {
   compass.mean(run.map(sample => sample.wind_direction))
 }
 
-fn mean(speeds: [Knots]) -> Knots { speeds.sum().div(speeds.size, :half_even) }
-
 pub fn mean_speed(run: [Sample]) -> Knots {
   require not run.is_empty()
 
-  mean(run.map(sample => sample.speed))
-}
+  // It's the mean, to the nearest hundredth of a knot.
+  claim (result.units * run.size - run.sum(sample => sample.speed.units)).abs() * 2 <= run.size
 
-pub fn mean_wind_speed(run: [Sample]) -> Knots {
-  require not run.is_empty()
-
-  mean(run.map(sample => sample.wind_speed))
+  Knots.units(run.sum(sample => sample.speed.units)).div(run.size, :half_even)
 }

@@ -35,7 +35,8 @@ Finding turns
 Measuring
 - In steady sailing the heading stays within 10° of its mean, and the wind within 20°. The speed is at least 1 knot and three quarters of its peak, and its two halves' means are within 5%.
 - Progress is measured along the direction midway between the wind before the maneuver and after it, so that a shift isn't credited to the crew. Gusts, leeway and current aren't allowed for.
-- A turn is back to back if it starts within 25 seconds of the end of the last maneuver, or if the next turn cuts off its recovery. It gets no figure. A turn that had fully recovered is still ranked.
+- A turn is back to back if it starts within 25 seconds of the end of the last maneuver, even with a gap between them, or if the next turn cuts off its recovery. It gets no figure. A turn that had fully recovered is still ranked.
+- The entry starts at the last sample that's 5 seconds or more before the swing. If that's within 20 seconds of the last maneuver, the turn is back to back too.
 - An aborted turn gets a figure on the same terms as any other. If it's also back to back, it's listed as aborted.
 - There's no figure for a turn that starts over 70° from straight upwind or downwind, or that passes a beam reach before it has recovered, as at a mark.
 - Nor is there one if the log breaks off first, or the speed isn't back in 90 seconds. The recovery then ends where the boat settled, if it did.

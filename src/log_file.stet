@@ -109,6 +109,8 @@ fn Layout.sample(self, reader: csv.Reader) -> Sample? {
 }
 
 pub fn parse(text: Str) -> Contents {
+  claim if succeeds { samples.is_in_time_order(result.samples) }
+
   var reader = csv.named_reader(text, ','), contents = Contents {}
   layout = Layout(reader.names.map(name => name.trim().lower_ascii()))
   while reader.next() {

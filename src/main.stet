@@ -38,6 +38,9 @@ fn stop(exit_code: u8, message: Str) -> u8 {
 }
 
 fn main() -> u8 {
+  // Some of the claims about the analysis rely on this.
+  claim before ranking.rank(analyzed, _) { samples.is_in_time_order(analyzed) }
+
   // Each report is given the list just as it was ranked.
   claim before report.text(shown, listed) {
     last ranking.rank(analyzed, _) returned ranked and analyzed == shown and ranked == listed

@@ -85,20 +85,41 @@ fn wind_between(before: [Sample], after: [Sample]) -> Bearing {
   compass.mean([samples.mean_wind_direction(before), samples.mean_wind_direction(after)])
 }
 
-// Makes a maneuver from the samples between the end of the last one and the `next` turn.
+// Whether it starts too soon after the sample `last_end`. The second test only matters where uneven
+// sampling has made the entry longer than 5 seconds.
+pub spec fn Maneuver.closely_follows(self, log: [Sample], last_end: Int) -> Bool {
+  @fits(log)
+    and 0 <= last_end < log.size
+    and (log[@turn.start].time - log[last_end].time < 25s
+      or log[@start].time - log[last_end].time < 20s)
+}
+
+// Whether the next turn began before the boat could regain its speed and hold it.
+spec fn Maneuver.is_cut_off(self, log: [Sample], next: Turn?) -> Bool {
+  @fits(log)
+    and @recovery is not :regained
+    and next is some(later)
+    and later.start <= reach_ahead(log, @end, 5s)
+}
+
+// Makes a maneuver from the samples between the end of the last one and the `next` turn. For the
+// first maneuver, `last_end` is 0.
 fn divide(log: [Sample], turn: Turn, last_end: Size, next: Turn?) -> Maneuver {
   require last_end <= turn.start < turn.end < log.size
   require if next is some(later) { turn.end <= later.start < log.size }
   claim result.turn == turn and result.fits(log) and last_end <= result.start
   claim if next is some(later) { result.end <= later.start }
   claim has_no_gap(log, result.start, turn.start) and has_no_gap(log, turn.end, result.end)
+  claim result.is_back_to_back
+    == ((last_end > 0 and result.closely_follows(log, last_end)) or result.is_cut_off(log, next))
 
   start = max(last_end, reach_back(log, turn.start, entry_span))
   until_next = if next is some(later) { log[..=later.start] } else { log }
   before = lead_in(log, start)
   (end, recovery) = recover(until_next, turn, before)
   wind = wind_between(before, log[end..=reach_ahead(until_next, end, steady.span)])
-  crowds_last = reach_back(log, start, steady.span) < last_end
+  crowds_last = last_end > 0
+    and min(log[start].time, log[turn.start].time - entry_span) - log[last_end].time < steady.span
   crowds_next = recovery is not :regained
     and next is some(later)
     and later.start <= reach_ahead(log, end, hold_span)
@@ -119,12 +140,36 @@ pub fn find(log: [Sample]) -> List<Maneuver> {
     }
   }
 
+  // A maneuver is back to back just when it's too close to the one before it or the one after.
+  claim every index, maneuver in result {
+    maneuver.is_back_to_back
+      == ((index > 0 and maneuver.closely_follows(log, result[index - 1].end))
+        or maneuver.is_cut_off(log, result.get(index + 1)?.turn))
+  }
+
+  // One that isn't is clear of all the earlier ones.
+  claim every later in result {
+    every earlier in result {
+      if samples.is_in_time_order(log)
+          and earlier.start < later.start
+          and later.closely_follows(log, earlier.end) {
+        later.is_back_to_back
+      }
+    }
+  }
+
   found = turns.find(log)
   var maneuvers = List<Maneuver>()
   for index, turn in found {
     invariant every at in 0..index { maneuvers[at].turn == found[at] and maneuvers[at].fits(log) }
     invariant every later in 0..index {
       every earlier in 0..later { maneuvers[earlier].end <= maneuvers[later].start }
+    }
+
+    invariant every at in 0..index {
+      maneuvers[at].is_back_to_back
+        == ((at > 0 and maneuvers[at].closely_follows(log, maneuvers[at - 1].end))
+          or maneuvers[at].is_cut_off(log, found.get(at + 1)))
     }
 
     // A recovery never runs into the next turn.

@@ -58,6 +58,31 @@ test "a turn within 25 seconds of a recovery is back to back, but doesn't spoil 
   expect back_to_back(boat) == [false, expected]
 }
 
+test "the 25 seconds run on through a gap" {
+  (rest, expected) = each((12, true), (13, false))
+  var boat = under_way()
+  boat.maneuver(90.0)
+  boat.sail(5)
+  boat.now += 5s
+  boat.sail(rest)
+  boat.maneuver(-90.0)
+  boat.sail(10)
+
+  expect back_to_back(boat) == [false, expected]
+}
+
+test "an entry that starts early, for want of a sample, still needs 20 clear seconds" {
+  var boat = under_way()
+  boat.maneuver(90.0)
+  boat.sail(18)
+  boat.now += 1s
+  boat.sail(4)
+  boat.maneuver(-90.0)
+  boat.sail(10)
+
+  expect back_to_back(boat) == [false, true]
+}
+
 test "a lull ends the recovery where the boat settles, and spares the next turn" {
   var boat = under_way()
   boat.sail(10, turn: 90.0, gain: -2.0)

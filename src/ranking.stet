@@ -138,6 +138,17 @@ pub fn rank(log: [Sample], width: BandWidth) -> List<Listing> {
     }
   }
 
+  // A turn within 25 seconds of the end of any earlier maneuver has no figure, and isn't ranked.
+  claim every later in result {
+    every earlier in result {
+      if samples.is_in_time_order(log)
+          and earlier.maneuver.start < later.maneuver.start
+          and later.maneuver.closely_follows(log, earlier.maneuver.end) {
+        later.verdict is :unmeasured(_) and later.section is :back_to_back | :aborted
+      }
+    }
+  }
+
   // There's no gap in a maneuver, or in the sailing before it that it's compared with.
   claim every listing in result {
     maneuver = listing.maneuver

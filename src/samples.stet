@@ -18,6 +18,12 @@ pub data Sample {
   wind_speed: Speed,
 }
 
+pub spec fn is_in_time_order(log: [Sample]) -> Bool {
+  every later in 0..log.size {
+    every earlier in 0..later { log[earlier].time < log[later].time }
+  }
+}
+
 pub fn is_gap(earlier: Sample, later: Sample) -> Bool { later.time - earlier.time > max_interval }
 
 // There's no gap anywhere from the sample `first` to the sample `last`.

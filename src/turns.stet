@@ -97,8 +97,10 @@ fn follow(log: [Sample], onset: Swing) -> (Turn?, Size) {
 
   // The swing has to reach both the old wind and the new one. Otherwise it's the wind that crossed
   // the boat, or the boat is only following a shift.
-  past = min(swing.angle - attempt.to_go, attempt.past_wind(log, swing.end))
-  if past < -attempt.kind.zone { return (none, swing.end) }
+  zone = attempt.kind.zone
+  reaches_old = swing.angle >= attempt.to_go - zone
+  reaches_new = -zone <= attempt.past_wind(log, swing.end) <= swing.angle + zone
+  if not (reaches_old and reaches_new) { return (none, swing.end) }
 
   end = attempt.end(log, swing)
   outcome = attempt.outcome(attempt.past_wind(log, end)) else return (none, end)

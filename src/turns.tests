@@ -48,6 +48,21 @@ test "following a shift past where the wind was is no turn" {
   expect_turns(each(45.0, 150.0), [(8, shift, shift)], "")
 }
 
+test "a wind that crosses the boat while it steers away from the new wind is no turn" {
+  // The bow goes from 35° to 65° off the new wind, and the stern from 20° to 45°.
+  (angle, turn, shift) = each((45.0, 30.0, -80.0), (150.0, -25.0, 50.0))
+  expect_turns(angle, [(4, turn, shift)], "")
+}
+
+test "bearing away from 345° to 40° in a wind from 300° is no turn" {
+  var boat = Boat { heading: 345.0, wind: 300.0 }
+  boat.sail(40)
+  boat.maneuver(55.0)
+  boat.sail(40)
+
+  expect names(boat.log) == ""
+}
+
 test "changes of course on one tack are no turns, even through north" {
   expect_turns(40.0, [(8, -110.0, 0.0), (30, 0.0, 0.0), (8, 110.0, 0.0)], "")
 }

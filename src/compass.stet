@@ -24,6 +24,11 @@ pub fn radians(angle: Int) -> F64 { (F64(angle) / F64(degree)).to_radians() }
 // How far apart two marks are on the compass card.
 pub spec fn apart(a: Int, b: Int) -> Int { min((a - b).abs(), circle - (a - b).abs()) }
 
+// Whether `mark` is passed on the shorter way from `a` to `b`.
+pub spec fn is_between(a: Int, mark: Int, b: Int) -> Bool {
+  apart(a, mark) + apart(mark, b) == apart(a, b)
+}
+
 // The shorter rotation from one bearing to another.
 pub fn rotation(from: Bearing, to: Bearing) -> Angle {
   claim result.abs() == apart(from, to)

@@ -1,8 +1,10 @@
 // Decides which swings of the heading are tacks and gybes. Only a swing can begin a turn, so the
 // wind alone never does.
+part turn_rules, proofs/turns
+
 import ./compass { Angle, Bearing, apart, degree, half_circle, right_angle }
 import ./samples { Sample, has_no_gap }
-import ./swings { Direction, Swing, heading_changes }
+import ./swings { Direction, Swing, comes_within, heading_changes }
 
 // Wind instruments read badly while the boat turns, so the wind is averaged over this long on each
 // side of a swing.
@@ -33,12 +35,24 @@ pub fn Kind.off_axis(self, heading: Bearing, wind: Bearing) -> Angle {
   compass.rotation(compass.bearing(wind + @axis), heading)
 }
 
+pub fn wind_before(log: [Sample], at: Size) -> Bearing {
+  samples.mean_wind_direction(log[samples.reach_back(log, at, wind_span)..=at])
+}
+
+pub fn wind_after(log: [Sample], at: Size) -> Bearing {
+  samples.mean_wind_direction(log[at..=samples.reach_ahead(log, at, wind_span)])
+}
+
 // The turn that a swing is heading for, and the angle that it has to go to reach the wind.
 type Attempt { kind: Kind, direction: Direction, to_go: Int }
 
 fn Attempt.new(log: [Sample], swing: Swing) -> Attempt {
-  before = log[samples.reach_back(log, swing.start, wind_span)..=swing.start]
-  to_wind = compass.rotation(log[swing.start].heading, samples.mean_wind_direction(before))
+  claim result.direction == swing.direction and 0 <= result.to_go < half_circle
+  claim result.to_go
+    == -swing.direction.sign
+      * result.kind.off_axis(log[swing.start].heading, wind_before(log, swing.start))
+
+  to_wind = compass.rotation(log[swing.start].heading, wind_before(log, swing.start))
   ahead = compass.bearing(swing.direction.sign * to_wind)
   kind: Kind = if ahead < half_circle { :tack } else { :gybe }
   Attempt { kind, direction: swing.direction, to_go: ahead - kind.axis }
@@ -46,8 +60,7 @@ fn Attempt.new(log: [Sample], swing: Swing) -> Attempt {
 
 // How far the bow or stern has got past the wind. It's negative if it's short.
 fn Attempt.past_wind(self, log: [Sample], at: Size) -> Int {
-  wind = samples.mean_wind_direction(log[at..=samples.reach_ahead(log, at, wind_span)])
-  @direction.sign * @kind.off_axis(log[at].heading, wind)
+  @direction.sign * @kind.off_axis(log[at].heading, wind_after(log, at))
 }
 
 // Where the attempt ends, after any more swings that the boat makes from hanging in mid-turn.
@@ -87,9 +100,17 @@ fn Attempt.outcome(self, past: Int) -> Outcome? {
 // Follows a swing that has begun. Returns the turn if it is one, and where to look for the next.
 fn follow(log: [Sample], onset: Swing) -> (Turn?, Size) {
   require onset.end < log.size
+  proved require onset.start < onset.end and onset.has_true_angle(log)
   claim onset.end <= result.1 < log.size
   claim has_no_gap(log, onset.end, result.1)
   claim if result.0 is some(turn) { turn.start == onset.start and turn.end == result.1 }
+  claim if result.0 is some(turn) {
+    turn.ends_as_named(log, wind_before(log, turn.start), wind_after(log, turn.end))
+      and turn.kind.nears_wind(log, turn.start, turn.end, wind_before(log, turn.start))
+      and any at in turn.start + 1..=turn.end {
+        turn.kind.nears_wind(log, turn.start, at, wind_after(log, at))
+      }
+  }
 
   // Stopping at the beam reach beyond the wind splits a penalty circle into a tack and a gybe.
   attempt = Attempt(log, onset)
@@ -102,9 +123,14 @@ fn follow(log: [Sample], onset: Swing) -> (Turn?, Size) {
   reaches_new = -zone <= attempt.past_wind(log, swing.end) <= swing.angle + zone
   if not (reaches_old and reaches_new) { return (none, swing.end) }
 
+  proof reaches_from_start(log, swing, attempt.kind, wind_before(log, swing.start))
+  proof reaches_from_end(log, swing, attempt.kind, wind_after(log, swing.end))
+
   end = attempt.end(log, swing)
   outcome = attempt.outcome(attempt.past_wind(log, end)) else return (none, end)
-  (Turn { kind: attempt.kind, outcome, direction: swing.direction, start: swing.start, end }, end)
+  turn = Turn { kind: attempt.kind, outcome, direction: swing.direction, start: swing.start, end }
+  proof outcome_is_right(log, turn, wind_before(log, turn.start), wind_after(log, end))
+  (turn, end)
 }
 
 pub spec fn are_in_order(turns: [Turn]) -> Bool {
@@ -118,6 +144,19 @@ pub fn find(log: [Sample]) -> List<Turn> {
   claim are_in_order(result)
   claim every turn in result { has_no_gap(log, turn.start, turn.end) }
 
+  // A completed turn ends with the wind on the other side, and an aborted one on the same side.
+  claim every turn in result {
+    turn.ends_as_named(log, wind_before(log, turn.start), wind_after(log, turn.end))
+  }
+
+  // The boat steered to the wind as it was before the turn, and as it was after some of the turn.
+  claim every turn in result {
+    turn.kind.nears_wind(log, turn.start, turn.end, wind_before(log, turn.start))
+      and any at in turn.start + 1..=turn.end {
+        turn.kind.nears_wind(log, turn.start, at, wind_after(log, at))
+      }
+  }
+
   var turns = List<Turn>(), from: Size = 0
   while swings.next(log, from) is some(onset) {
     invariant every turn in turns {
@@ -130,17 +169,4 @@ pub fn find(log: [Sample]) -> List<Turn> {
   }
 
   turns
-}
-
-pub proof fn a_wind_shift_is_no_turn(log: [Sample], heading: Bearing) {
-  require every sample in log { apart(sample.heading, heading) <= 7 * degree }
-  claim find(log).is_empty()
-}
-
-pub proof fn passing_north_is_no_turn(log: [Sample]) {
-  require every sample in log {
-    sample.heading >= 353 * degree or sample.heading <= 7 * degree
-  }
-
-  claim find(log).is_empty()
 }

@@ -1,0 +1,50 @@
+// Lemmas that relate the angles that the code compares to the headings that the boat went through.
+part of turns
+
+proof fn reaches_from_start(log: [Sample], swing: Swing, kind: Kind, wind: Bearing) {
+  require swing.start <= swing.end < log.size and swing.has_true_angle(log)
+  require 0
+    <= -swing.direction.sign * kind.off_axis(log[swing.start].heading, wind)
+    <= swing.angle + kind.zone
+  claim kind.nears_wind(log, swing.start, swing.end, wind)
+
+  swings.wraps_only_at_mark(log, swing.start, swing.end, kind.mark(wind))
+}
+
+proof fn reaches_from_end(log: [Sample], swing: Swing, kind: Kind, wind: Bearing) {
+  require swing.start <= swing.end < log.size and swing.has_true_angle(log)
+  require -kind.zone
+    <= swing.direction.sign * kind.off_axis(log[swing.end].heading, wind)
+    <= swing.angle + kind.zone
+  claim kind.nears_wind(log, swing.start, swing.end, wind)
+
+  swings.wraps_only_at_mark(log, swing.start, swing.end, kind.mark(wind))
+}
+
+proof fn outcome_is_right(log: [Sample], turn: Turn, before: Bearing, after: Bearing) {
+  require turn.start < turn.end < log.size
+
+  spec to_go = -turn.direction.sign * turn.kind.off_axis(log[turn.start].heading, before)
+  spec past = turn.direction.sign * turn.kind.off_axis(log[turn.end].heading, after)
+  spec attempt = Attempt { kind: turn.kind, direction: turn.direction, to_go }
+  claim if to_go < half_circle and attempt.outcome(past) == turn.outcome {
+    turn.ends_as_named(log, before, after)
+  }
+}
+
+proof fn changing_sides_crosses_the_wind(
+  log: [Sample],
+  start: Size,
+  end: Size,
+  wind: Bearing,
+  side: Side,
+) {
+  require start <= end < log.size and side.has_wind(log[start].heading, wind)
+  claim side.has_wind(log[end].heading, wind)
+    or comes_within(log, start, end, Kind.tack.mark(wind), 0)
+    or comes_within(log, start, end, Kind.gybe.mark(wind), 0)
+
+  if start < end {
+    changing_sides_crosses_the_wind(log, start, end - 1, wind, side)
+  }
+}

@@ -1,0 +1,67 @@
+// What a turn has to be, and what never counts as one.
+part of turns
+
+// The heading that puts the bow, for a tack, or the stern, for a gybe, straight into the wind.
+pub spec fn Kind.mark(self, wind: Bearing) -> Bearing {
+  if self is :tack { wind } else { compass.bearing(wind + 180 * degree) }
+}
+
+// From `start` to `end`, the bow comes within 20° of this wind, or for a gybe the stern within 10°.
+pub spec fn Kind.nears_wind(self, log: [Sample], start: Int, end: Int, wind: Bearing) -> Bool {
+  comes_within(log, start, end, @mark(wind), if self is :tack { 20 * degree } else { 10 * degree })
+}
+
+// Whether the wind comes over this side of the boat. Dead ahead and astern are on neither.
+pub spec fn Side.has_wind(self, heading: Bearing, wind: Bearing) -> Bool {
+  from_bow = compass.bearing(wind - heading)
+  if self is :starboard { 0 < from_bow < 180 * degree } else { from_bow > 180 * degree }
+}
+
+// Whether the turn is rightly named, for these winds at its start and its end.
+pub spec fn Turn.ends_as_named(self, log: [Sample], before: Bearing, after: Bearing) -> Bool {
+  if not @start < @end < log.size { return false }
+  other: Side = if @from() is :port { :starboard } else { :port }
+
+  // One huge step can leave a tack dead downwind, or a gybe head to wind, which is on neither side.
+  faces_away = apart(log[@end].heading, @kind.mark(after)) == 180 * degree
+  @from().has_wind(log[@start].heading, before) and match @outcome {
+    :completed => other.has_wind(log[@end].heading, after) or faces_away
+    :aborted => @from().has_wind(log[@end].heading, after) or faces_away
+    :stalled => @kind is :tack and apart(log[@end].heading, after) <= 20 * degree
+  }
+}
+
+pub proof fn a_wind_shift_is_no_turn(log: [Sample], heading: Bearing) {
+  require every sample in log { apart(sample.heading, heading) <= 7 * degree }
+  claim find(log).is_empty()
+}
+
+pub proof fn passing_north_is_no_turn(log: [Sample]) {
+  require every sample in log {
+    sample.heading >= 353 * degree or sample.heading <= 7 * degree
+  }
+
+  claim find(log).is_empty()
+}
+
+// Unless the wind moved, a completed turn put the bow or the stern right through it.
+pub proof fn a_completed_turn_crosses_the_wind(log: [Sample], turn: Turn, wind: Bearing) {
+  require find(log).has(turn) and turn.outcome is :completed
+  require wind_before(log, turn.start) == wind and wind_after(log, turn.end) == wind
+  claim comes_within(log, turn.start, turn.end, Kind.tack.mark(wind), 0)
+    or comes_within(log, turn.start, turn.end, Kind.gybe.mark(wind), 0)
+
+  changing_sides_crosses_the_wind(log, turn.start, turn.end, wind, turn.from())
+}
+
+// Anywhere in a log, steering that keeps the wind between 20° and 170° on one side isn't a turn,
+// however far the compass moves and whether or not it passes north.
+pub proof fn a_change_of_course_is_no_turn(log: [Sample], turn: Turn, side: Side, wind: Bearing) {
+  require turn.start < turn.end < log.size and wind == wind_before(log, turn.start)
+  require every at in turn.start..=turn.end {
+    side.has_wind(log[at].heading, wind)
+      and 20 * degree < apart(log[at].heading, wind) < 170 * degree
+  }
+
+  claim not find(log).has(turn)
+}

@@ -25,6 +25,15 @@ test "a swing outlasts a hesitation, but not a rest" {
   expect first_swing(boat)?.end == end
 }
 
+test "a swing needs 15°, and 1° for each second" {
+  (turn, is_found) = each((19.999, false), (20.0, true))
+  var boat = Boat { heading: 350.0 }
+  boat.sail(5, turn)
+  boat.sail(5)
+
+  expect (first_swing(boat) is not none) == is_found
+}
+
 test "a swing is cut once it exceeds its limit" {
   var boat = Boat {}
   boat.sail(100, turn: 1000.0)

@@ -31,6 +31,20 @@ pub spec fn Turn.ends_as_named(self, log: [Sample], before: Bearing, after: Bear
   }
 }
 
+// No two headings from `first` to `last` are as much as 15° apart.
+pub spec fn holds_heading(log: [Sample], first: Int, last: Int) -> Bool {
+  0 <= first <= last < log.size and every a in first..=last {
+    every b in first..=last { apart(log[a].heading, log[b].heading) < 15 * degree }
+  }
+}
+
+// The heading never changes faster than 1° a second, which is a millionth each microsecond.
+pub spec fn wanders(log: [Sample], first: Int, last: Int) -> Bool {
+  0 <= first <= last < log.size and every at in first..last {
+    apart(log[at].heading, log[at + 1].heading) <= (log[at + 1].time - log[at].time).micros()
+  }
+}
+
 pub proof fn a_wind_shift_is_no_turn(log: [Sample], heading: Bearing) {
   require every sample in log { apart(sample.heading, heading) <= 7 * degree }
   claim find(log).is_empty()
@@ -42,6 +56,28 @@ pub proof fn passing_north_is_no_turn(log: [Sample]) {
   }
 
   claim find(log).is_empty()
+}
+
+// Whatever the wind does, and whatever the rest of the log holds, there's no turn within a stretch
+// where the boat holds its heading.
+pub proof fn holding_a_heading_is_no_turn(log: [Sample], first: Size, last: Size) {
+  require holds_heading(log, first, last)
+  claim every turn in find(log) { turn.start < first or turn.end > last }
+}
+
+// Nor is there one where it follows the wind round at up to 1° a second, through north or not.
+pub proof fn wandering_is_no_turn(log: [Sample], first: Size, last: Size) {
+  require samples.is_in_time_order(log) and wanders(log, first, last)
+  claim every turn in find(log) { turn.start < first or turn.end > last }
+
+  prove every start in first..=last {
+    every end in start..=last {
+      (swings.turned(log, end) - swings.turned(log, start)).abs()
+        <= (log[end].time - log[start].time).micros()
+    }
+  } by {
+    wandering_adds_up(log, start, end)
+  }
 }
 
 // Unless the wind moved, a completed turn put the bow or the stern right through it.

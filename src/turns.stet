@@ -144,6 +144,13 @@ pub fn find(log: [Sample]) -> List<Turn> {
   claim are_in_order(result)
   claim every turn in result { has_no_gap(log, turn.start, turn.end) }
 
+  // It begins with a swing of 15°, plus 1° for each second that that takes.
+  claim every turn in result {
+    if samples.is_in_time_order(log) {
+      any at in turn.start..=turn.end { turn.direction.is_swing(log, turn.start, at) }
+    }
+  }
+
   // A completed turn ends with the wind on the other side, and an aborted one on the same side.
   claim every turn in result {
     turn.ends_as_named(log, wind_before(log, turn.start), wind_after(log, turn.end))

@@ -48,3 +48,11 @@ proof fn changing_sides_crosses_the_wind(
     changing_sides_crosses_the_wind(log, start, end - 1, wind, side)
   }
 }
+
+proof fn wandering_adds_up(log: [Sample], start: Int, end: Int) {
+  require wanders(log, start, end)
+  claim (swings.turned(log, end) - swings.turned(log, start)).abs()
+    <= (log[end].time - log[start].time).micros()
+
+  if start < end { wandering_adds_up(log, start, end - 1) }
+}

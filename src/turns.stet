@@ -1,6 +1,6 @@
 // Decides which swings of the heading are tacks and gybes. Only a swing can begin a turn, so the
 // wind alone never does.
-part turn_rules, proofs/turns
+part turn_rules, plain_turns, proofs/turns, proofs/plain_turns
 
 import ./compass { Angle, Bearing, apart, degree, half_circle, right_angle }
 import ./samples { Sample, has_no_gap }
@@ -68,17 +68,36 @@ fn Attempt.end(self, log: [Sample], first_swing: Swing) -> Size {
   require first_swing.end < log.size
   claim first_swing.end <= result < log.size
   claim has_no_gap(log, first_swing.end, result)
+  claim if @past_wind(log, first_swing.end).abs() > @kind.zone { result == first_swing.end }
+  claim every plain: PlainTurn {
+    if plain.is_in(log) and first_swing.end < plain.start { result < plain.start }
+  }
 
   var end = first_swing.end
   loop {
     invariant has_no_gap(log, first_swing.end, end)
+    invariant if @past_wind(log, first_swing.end) returns past and past.abs() > @kind.zone {
+      end == first_swing.end
+    }
+
+    invariant every plain: PlainTurn {
+      if plain.is_in(log) and first_swing.end < plain.start { end < plain.start }
+    }
 
     past = @past_wind(log, end)
     if past.abs() > @kind.zone { return end }
     swing = swings.next(log, end) else return end
     if swing.start > samples.reach_ahead(log, end, @kind.max_pause) { return end }
     to_beam = if swing.direction == @direction { right_angle - past } else { right_angle + past }
-    end = swing.follow(log, to_beam).end
+    whole = swing.follow(log, to_beam)
+    prove every plain: PlainTurn {
+      if plain.is_in(log) and end < plain.start { whole.end < plain.start }
+    } by {
+      pause_ends_first(log, plain, self, end, swing)
+      earlier_swing_ends_first(log, plain, whole)
+    }
+
+    end = whole.end
   }
 }
 
@@ -164,13 +183,35 @@ pub fn find(log: [Sample]) -> List<Turn> {
       }
   }
 
+  // No plain tack or gybe is missed, wherever it is in the log.
+  claim every plain: PlainTurn {
+    if plain.is_in(log) {
+      any turn in result { plain.is_found_as(log, turn) }
+    }
+  }
+
   var turns = List<Turn>(), from: Size = 0
   while swings.next(log, from) is some(onset) {
     invariant every turn in turns {
       turn.end <= from and heading_changes(log, turn.start, turn.end)
     }
 
+    invariant every plain: PlainTurn {
+      if plain.is_in(log) and from > plain.start {
+        any turn in turns { plain.is_found_as(log, turn) }
+      }
+    }
+
     (found, resume) = follow(log, onset)
+    prove every plain: PlainTurn {
+      if plain.is_in(log) and from <= plain.start < resume {
+        found is some(turn) and plain.is_found_as(log, turn)
+      }
+    } by {
+      search_meets_it(log, plain, from)
+      following_finds_it(log, plain, onset)
+    }
+
     if found is some(turn) { turns.push(turn) }
     from = resume
   }

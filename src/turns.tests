@@ -91,4 +91,26 @@ test "a penalty circle is a tack and a gybe" {
   expect_turns(45.0, [(24, 360.0, 0.0)], "completed tack, completed gybe")
 }
 
+// The proof that plain turns are found would say nothing if no log had one.
+test "an ordinary tack or gybe is a plain turn, even in waves" (seed: Int) {
+  (kind, angle) = each((Kind.tack, 0.0), (Kind.gybe, 180.0))
+  direction = each(Direction.all)
+  var boat = Boat { wind: 20.0, heading: 20.0 + angle - F64(45 * direction.sign) }
+  boat.sail(100)
+  boat.sail(8, turn: F64(90 * direction.sign))
+  boat.sail(40)
+
+  plain = PlainTurn {
+    kind,
+    direction,
+    wind: 20 * degree,
+    first: 20,
+    start: 100,
+    end: 108,
+    last: 138,
+  }
+
+  claim plain.is_in(boat.log_at_sea(seed))
+}
+
 expect find([]).is_empty()

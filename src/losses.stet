@@ -1,5 +1,5 @@
 // Measures the distance that a maneuver lost: upwind for a tack, and downwind for a gybe.
-import ./compass { Bearing, degree }
+import ./compass { Bearing, apart, degree }
 import ./maneuvers { Maneuver, lead_in }
 import ./samples { Sample }
 import ./steady
@@ -28,6 +28,23 @@ pub table Obstacle | text: Str {
 }
 
 pub type Verdict = measured(Loss) | unmeasured(Obstacle)
+
+pub spec fn Obstacle.applies(self, log: [Sample], maneuver: Maneuver) -> Bool {
+  if maneuver.start >= log.size { return false }
+  before = lead_in(log, maneuver.start)
+  if samples.mean_heading(before) returns heading {
+    if samples.mean_wind_direction(before) returns wind {
+      match self {
+        :back_to_back => maneuver.is_back_to_back
+        :unsteady => not steady.is_steady_about(before, heading, wind)
+        :reaching => apart(heading, maneuver.turn.kind.mark(wind)) > 70 * degree
+        :changed_course => maneuver.recovery is :changed_course
+        :not_regained => maneuver.recovery is :not_regained
+        :log_breaks_off => maneuver.recovery is :cut_short
+      }
+    }
+  }
+}
 
 // Velocity made good, in meters a second.
 fn made_good(sample: Sample, kind: Kind, wind: Bearing) -> F64 {
@@ -62,10 +79,18 @@ fn loss(log: [Sample], maneuver: Maneuver, before: [Sample]) -> Loss {
 }
 
 pub fn measure(log: [Sample], maneuver: Maneuver) -> Verdict {
+  require maneuver.start < log.size
+
   // A turn with no steady sailing before it gets no loss figure.
   claim if result is :measured(_) { steady.is_settled(lead_in(log, maneuver.start)) }
   claim if result is :measured(_) {
     not maneuver.is_back_to_back and maneuver.recovery is :regained
+  }
+
+  // A figure is given just when no obstacle applies.
+  claim match result {
+    :measured(_) => every obstacle: Obstacle { not obstacle.applies(log, maneuver) }
+    :unmeasured(obstacle) => obstacle.applies(log, maneuver)
   }
 
   if maneuver.is_back_to_back { return :unmeasured(:back_to_back) }

@@ -1,6 +1,8 @@
 // Divides each turn into entry, turning and recovery.
-import ./compass { Bearing, right_angle }
-import ./samples { Sample, has_no_gap, reach_ahead, reach_back }
+part maneuver_rules
+
+import ./compass { Bearing, apart, degree, right_angle }
+import ./samples { Knots, Sample, has_no_gap, reach_ahead, reach_back }
 import ./steady
 import ./turns { Turn }
 
@@ -35,6 +37,7 @@ pub spec fn Maneuver.fits(self, log: [Sample]) -> Bool {
 // The sailing just before a maneuver that starts at `start`, steady or not.
 pub fn lead_in(log: [Sample], start: Size) -> [Sample] {
   claim result.size <= start + 1 and result == log[start + 1 - result.size..=start]
+  claim samples.reaches_back(log, start, 20s, start + 1 - result.size)
 
   log[reach_back(log, start, steady.span)..=start]
 }
@@ -44,11 +47,27 @@ fn recover(log: [Sample], turn: Turn, before: [Sample]) -> (Size, Recovery) {
   require turn.end < log.size
   claim turn.end <= result.0 < log.size
   claim has_no_gap(log, turn.end, result.0)
+  claim if samples.is_in_time_order(log) {
+    is_judged_rightly(
+      log,
+      turn,
+      result.0,
+      result.1,
+      samples.mean_speed(before),
+      samples.mean_wind_direction(before),
+    )
+  }
 
   wind = samples.mean_wind_direction(before)
-  target = (samples.mean_speed(before) * regained_percent).div(100, :up)
+  speed = samples.mean_speed(before)
+  target = (speed * regained_percent).div(100, :up)
   limit = reach_ahead(log, turn.end, max_recovery)
-  for at in turn.end..=limit {
+  for at in turn.end..limit + 1 {
+    invariant every earlier in turn.end..at {
+      not has_speed_back(log, earlier, speed)
+        and apart(log[earlier].heading, turn.kind.mark(wind)) <= right_angle
+    }
+
     // Speed that comes from rounding onto another leg isn't a recovery.
     hold = log[at..=reach_ahead(log, at, hold_span)]
     if hold.any(sample => turn.kind.off_axis(sample.heading, wind).abs() > right_angle) {
@@ -85,21 +104,9 @@ fn wind_between(before: [Sample], after: [Sample]) -> Bearing {
   compass.mean([samples.mean_wind_direction(before), samples.mean_wind_direction(after)])
 }
 
-// Whether it starts too soon after the sample `last_end`. The second test only matters where uneven
-// sampling has made the entry longer than 5 seconds.
-pub spec fn Maneuver.closely_follows(self, log: [Sample], last_end: Int) -> Bool {
-  @fits(log)
-    and 0 <= last_end < log.size
-    and (log[@turn.start].time - log[last_end].time < 25s
-      or log[@start].time - log[last_end].time < 20s)
-}
-
-// Whether the next turn began before the boat could regain its speed and hold it.
-spec fn Maneuver.is_cut_off(self, log: [Sample], next: Turn?) -> Bool {
-  @fits(log)
-    and @recovery is not :regained
-    and next is some(later)
-    and later.start <= reach_ahead(log, @end, 5s)
+// The log as far as the start of the next turn, if there is one.
+pub fn until(log: [Sample], next: Turn?) -> [Sample] {
+  if next is some(later) { log[..=later.start] } else { log }
 }
 
 // Makes a maneuver from the samples between the end of the last one and the `next` turn. For the
@@ -110,11 +117,12 @@ fn divide(log: [Sample], turn: Turn, last_end: Size, next: Turn?) -> Maneuver {
   claim result.turn == turn and result.fits(log) and last_end <= result.start
   claim if next is some(later) { result.end <= later.start }
   claim has_no_gap(log, result.start, turn.start) and has_no_gap(log, turn.end, result.end)
+  claim if samples.is_in_time_order(log) { result.has_right_phases(log, last_end, next) }
   claim result.is_back_to_back
     == ((last_end > 0 and result.closely_follows(log, last_end)) or result.is_cut_off(log, next))
 
   start = max(last_end, reach_back(log, turn.start, entry_span))
-  until_next = if next is some(later) { log[..=later.start] } else { log }
+  until_next = until(log, next)
   before = lead_in(log, start)
   (end, recovery) = recover(until_next, turn, before)
   wind = wind_between(before, log[end..=reach_ahead(until_next, end, steady.span)])
@@ -137,6 +145,13 @@ pub fn find(log: [Sample]) -> List<Maneuver> {
       every at in 0..log.size {
         if result[a].has_sample(at) and result[b].has_sample(at) { a == b }
       }
+    }
+  }
+
+  claim every index, maneuver in result {
+    last_end = if index > 0 { result[index - 1].end } else { 0 }
+    if samples.is_in_time_order(log) {
+      maneuver.has_right_phases(log, last_end, result.get(index + 1)?.turn)
     }
   }
 
@@ -170,6 +185,13 @@ pub fn find(log: [Sample]) -> List<Maneuver> {
       maneuvers[at].is_back_to_back
         == ((at > 0 and maneuvers[at].closely_follows(log, maneuvers[at - 1].end))
           or maneuvers[at].is_cut_off(log, found.get(at + 1)))
+    }
+
+    invariant every at in 0..index {
+      last_end = if at > 0 { maneuvers[at - 1].end } else { 0 }
+      if samples.is_in_time_order(log) {
+        maneuvers[at].has_right_phases(log, last_end, found.get(at + 1))
+      }
     }
 
     // A recovery never runs into the next turn.

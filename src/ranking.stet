@@ -1,4 +1,5 @@
 // Decides where in the list each maneuver goes.
+import ./compass { apart, degree }
 import ./losses { Meters, Verdict }
 import ./maneuvers { Maneuver }
 import ./samples { Sample }
@@ -106,6 +107,11 @@ fn arrange(listings: [Listing]) -> List<Listing> {
 
 pub fn rank(log: [Sample], width: BandWidth) -> List<Listing> {
   claim is_permutation(result.map(listing => listing.maneuver), maneuvers.find(log))
+  claim every maneuver in maneuvers.find(log) {
+    any listing in result { listing.maneuver == maneuver }
+  }
+
+  claim every listing in result { listing.verdict == losses.measure(log, listing.maneuver) }
   claim is_in_order_of_loss(result) and keeps_sections_together(result)
 
   // A turn fits just one of these, so every completed turn that has a figure is ranked.
@@ -160,4 +166,41 @@ pub fn rank(log: [Sample], width: BandWidth) -> List<Listing> {
   listings = found.map(maneuver => Listing(log, maneuver, width))
   prove listings.map(listing => listing.maneuver) == found
   arrange(listings)
+}
+
+// A turn has a figure if it's clear of the one before, follows steady sailing upwind or downwind,
+// and has its speed back `at` some sample. If it was completed, it's ranked.
+pub proof fn a_good_turn_is_measured(log: [Sample], width: BandWidth, index: Size, at: Size) {
+  require samples.is_in_time_order(log)
+
+  spec found = maneuvers.find(log)
+
+  require index < found.size
+
+  spec maneuver = found[index]
+  spec before = maneuvers.lead_in(log, maneuver.start)
+  spec heading = samples.mean_heading(before)
+  spec wind = samples.mean_wind_direction(before)
+  spec until_next = maneuvers.until(log, found.get(index + 1)?.turn)
+
+  require index == 0 or not maneuver.closely_follows(log, found[index - 1].end)
+  require steady.is_steady_about(before, heading, wind)
+  require apart(heading, maneuver.turn.kind.mark(wind)) <= 70 * degree
+  require maneuvers.recovers_at(until_next, maneuver.turn, at, samples.mean_speed(before), wind)
+
+  claim if rank(log, width) returns listings {
+    any listing in listings {
+      listing.maneuver == maneuver
+        and listing.verdict is :measured(_)
+        and if maneuver.turn.outcome is :completed { listing.section is :ranked(_, _, _) }
+    }
+  }
+
+  prove maneuver.has_right_phases(
+    log,
+    if index > 0 { found[index - 1].end } else { 0 },
+    found.get(index + 1)?.turn,
+  )
+  prove maneuver.recovery is :regained
+  prove not maneuver.is_back_to_back
 }

@@ -23,6 +23,20 @@ pub spec fn is_settled(run: [Sample]) -> Bool {
     }
 }
 
+// All that steady sailing means, given the run's mean heading and wind direction.
+pub spec fn is_steady_about(run: [Sample], heading: Bearing, wind: Bearing) -> Bool {
+  is_settled(run)
+    and every sample in run {
+      apart(sample.heading, heading) <= 10 * degree
+        and apart(sample.wind_direction, wind) <= 20 * degree
+    }
+    and if samples.mean_speed(run[..run.size / 2]) returns early {
+      if samples.mean_speed(run[run.size / 2..]) returns late {
+        (late.units - early.units).abs() * 100 <= early.units * 5
+      }
+    }
+}
+
 fn is_unbroken(run: [Sample]) -> Bool {
   for at in 1..run.size {
     if samples.is_gap(run[at - 1], run[at]) { return false }
@@ -59,6 +73,9 @@ fn has_trend(run: [Sample]) -> Bool {
 
 pub fn is_steady(run: [Sample]) -> Bool {
   claim if result { is_settled(run) }
+  claim if not run.is_empty() {
+    result == is_steady_about(run, samples.mean_heading(run), samples.mean_wind_direction(run))
+  }
 
   if run.size < 2 or samples.duration(run) < span { return false }
   is_unbroken(run) and holds_speed(run) and not has_trend(run) and holds_course(run)

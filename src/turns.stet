@@ -32,6 +32,8 @@ pub fn Turn.from(self) -> Side {
 
 // How far a heading is to the right of straight upwind for a tack, or of downwind for a gybe.
 pub fn Kind.off_axis(self, heading: Bearing, wind: Bearing) -> Angle {
+  claim result.abs() == apart(heading, @mark(wind))
+
   compass.rotation(compass.bearing(wind + @axis), heading)
 }
 

@@ -1,0 +1,67 @@
+// The terms that claims use to say where a maneuver begins and ends, and when it's back to back.
+part of maneuvers
+
+// Whether it starts too soon after the sample `last_end`. The second test only matters where uneven
+// sampling has made the entry longer than 5 seconds.
+pub spec fn Maneuver.closely_follows(self, log: [Sample], last_end: Int) -> Bool {
+  @fits(log)
+    and 0 <= last_end < log.size
+    and (log[@turn.start].time - log[last_end].time < 25s
+      or log[@start].time - log[last_end].time < 20s)
+}
+
+// Whether the next turn began before the boat could regain its speed and hold it.
+spec fn Maneuver.is_cut_off(self, log: [Sample], next: Turn?) -> Bool {
+  @fits(log)
+    and @recovery is not :regained
+    and next is some(later)
+    and later.start <= reach_ahead(log, @end, 5s)
+}
+
+// At `at` the boat has 95% of `speed`, and keeps that on average for 5 seconds.
+pub spec fn has_speed_back(log: [Sample], at: Int, speed: Knots) -> Bool {
+  if not 0 <= at < log.size { return false }
+  last = reach_ahead(log, at, 5s)
+  log[last].time - log[at].time >= 5s
+    and log[at].speed.units * 100 >= speed.units * 95
+    and if samples.mean_speed(log[at..=last]) returns mean { mean.units * 100 >= speed.units * 95 }
+}
+
+// That happens within 90 seconds of the turn, with no gap, and without passing a beam reach.
+pub spec fn recovers_at(log: [Sample], turn: Turn, at: Int, speed: Knots, wind: Bearing) -> Bool {
+  turn.end < log.size
+    and turn.end <= at <= reach_ahead(log, turn.end, 90s)
+    and has_speed_back(log, at, speed)
+    and every each in turn.end..=reach_ahead(log, at, 5s) {
+      apart(log[each].heading, turn.kind.mark(wind)) <= 90 * degree
+    }
+}
+
+// A recovery counts as regained just when the boat recovers, and then ends at the first chance.
+pub spec fn is_judged_rightly(
+  log: [Sample],
+  turn: Turn,
+  end: Int,
+  recovery: Recovery,
+  speed: Knots,
+  wind: Bearing,
+) -> Bool {
+  if recovery is :regained {
+    recovers_at(log, turn, end, speed, wind)
+      and every at in turn.end..end { not has_speed_back(log, at, speed) }
+  } else {
+    every at in turn.end..log.size { not recovers_at(log, turn, at, speed, wind) }
+  }
+}
+
+// The entry takes 5 seconds if there's room. The recovery is judged against the sailing before it.
+pub spec fn Maneuver.has_right_phases(self, log: [Sample], last_end: Int, next: Turn?) -> Bool {
+  @fits(log)
+    and (if next is some(later) { later.start < log.size })
+    and @start == max(last_end, reach_back(log, @turn.start, 5s))
+    and if samples.mean_speed(lead_in(log, @start)) returns speed {
+      if samples.mean_wind_direction(lead_in(log, @start)) returns wind {
+        is_judged_rightly(until(log, next), @turn, @end, @recovery, speed, wind)
+      }
+    }
+}

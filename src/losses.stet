@@ -1,4 +1,6 @@
 // Measures the distance that a maneuver lost: upwind for a tack, and downwind for a gybe.
+part loss_rules
+
 import ./compass { Bearing, apart, degree }
 import ./maneuvers { Maneuver, lead_in }
 import ./samples { Sample }
@@ -16,7 +18,11 @@ pub type Meters = Decimal(1)
 // What each phase lost. A gain is negative.
 pub data Loss { entry: Meters, turning: Meters, recovery: Meters }
 
-pub fn Loss.total(self) -> Meters { @entry + @turning + @recovery }
+pub fn Loss.total(self) -> Meters {
+  claim result.units == @entry.units + @turning.units + @recovery.units
+
+  @entry + @turning + @recovery
+}
 
 pub table Obstacle | text: Str {
   back_to_back     | "too close to another turn"
@@ -29,23 +35,6 @@ pub table Obstacle | text: Str {
 
 pub type Verdict = measured(Loss) | unmeasured(Obstacle)
 
-pub spec fn Obstacle.applies(self, log: [Sample], maneuver: Maneuver) -> Bool {
-  if maneuver.start >= log.size { return false }
-  before = lead_in(log, maneuver.start)
-  if samples.mean_heading(before) returns heading {
-    if samples.mean_wind_direction(before) returns wind {
-      match self {
-        :back_to_back => maneuver.is_back_to_back
-        :unsteady => not steady.is_steady_about(before, heading, wind)
-        :reaching => apart(heading, maneuver.turn.kind.mark(wind)) > 70 * degree
-        :changed_course => maneuver.recovery is :changed_course
-        :not_regained => maneuver.recovery is :not_regained
-        :log_breaks_off => maneuver.recovery is :cut_short
-      }
-    }
-  }
-}
-
 // Velocity made good, in meters a second.
 fn made_good(sample: Sample, kind: Kind, wind: Bearing) -> F64 {
   along_wind = compass.radians(kind.off_axis(sample.heading, wind)).cos()
@@ -54,8 +43,12 @@ fn made_good(sample: Sample, kind: Kind, wind: Bearing) -> F64 {
 
 // The meters made good from a run's first sample to its last.
 fn progress(run: [Sample], kind: Kind, wind: Bearing) -> F64 {
+  claim identical(result, meters_toward(run, kind.mark(wind)))
+
   var meters = 0.0
   for at in 1..run.size {
+    invariant identical(meters, meters_toward(run.first_items(at), kind.mark(wind)))
+
     seconds = (run[at].time - run[at - 1].time).float_seconds()
     meters += seconds * (made_good(run[at - 1], kind, wind) + made_good(run[at], kind, wind)) / 2.0
   }
@@ -64,6 +57,10 @@ fn progress(run: [Sample], kind: Kind, wind: Bearing) -> F64 {
 }
 
 fn loss(log: [Sample], maneuver: Maneuver, before: [Sample]) -> Loss {
+  claim if maneuver.fits(log) and before == lead_in(log, maneuver.start) {
+    result.is_shortfall_of(log, maneuver)
+  }
+
   kind = maneuver.turn.kind
   wind = maneuver.wind
   pace = progress(before, kind, wind) / samples.duration(before).float_seconds()

@@ -118,6 +118,7 @@ fn divide(log: [Sample], turn: Turn, last_end: Size, next: Turn?) -> Maneuver {
   claim if next is some(later) { result.end <= later.start }
   claim has_no_gap(log, result.start, turn.start) and has_no_gap(log, turn.end, result.end)
   claim if samples.is_in_time_order(log) { result.has_right_phases(log, last_end, next) }
+  claim result.has_midway_wind(log, next)
   claim result.is_back_to_back
     == ((last_end > 0 and result.closely_follows(log, last_end)) or result.is_cut_off(log, next))
 
@@ -153,6 +154,10 @@ pub fn find(log: [Sample]) -> List<Maneuver> {
     if samples.is_in_time_order(log) {
       maneuver.has_right_phases(log, last_end, result.get(index + 1)?.turn)
     }
+  }
+
+  claim every index, maneuver in result {
+    maneuver.has_midway_wind(log, result.get(index + 1)?.turn)
   }
 
   // A maneuver is back to back just when it's too close to the one before it or the one after.
@@ -193,6 +198,8 @@ pub fn find(log: [Sample]) -> List<Maneuver> {
         maneuvers[at].has_right_phases(log, last_end, found.get(at + 1))
       }
     }
+
+    invariant every at in 0..index { maneuvers[at].has_midway_wind(log, found.get(at + 1)) }
 
     // A recovery never runs into the next turn.
     invariant if 0 < index < found.size { maneuvers[index - 1].end <= found[index].start }

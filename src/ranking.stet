@@ -144,6 +144,11 @@ pub fn rank(log: [Sample], width: BandWidth) -> List<Listing> {
     }
   }
 
+  // A loss is the progress along the wind that steady sailing would have made, less the boat's.
+  claim every listing in result {
+    if listing.verdict is :measured(loss) { loss.is_shortfall_of(log, listing.maneuver) }
+  }
+
   // A turn within 25 seconds of the end of any earlier maneuver has no figure, and isn't ranked.
   claim every later in result {
     every earlier in result {

@@ -68,3 +68,21 @@ pub fn Boat.csv(self) -> Text {
 
   text
 }
+
+// Where the boat is at each sample, in meters east and north, by dead reckoning.
+pub fn track(log: [Sample]) -> List<(F64, F64)> {
+  var positions: List<(F64, F64)> = [(0.0, 0.0)], east = 0.0, north = 0.0
+  for at in 1..log.size {
+    for sample in log[at - 1..=at] {
+      meters =
+        F64(sample.speed) * 0.514444 * (log[at].time - log[at - 1].time).float_seconds() / 2.0
+      heading = (F64(sample.heading) / 1e6).to_radians()
+      east += meters * heading.sin()
+      north += meters * heading.cos()
+    }
+
+    positions.push((east, north))
+  }
+
+  positions
+}

@@ -1,5 +1,5 @@
 // Tries the whole analysis on generated sessions, most of which no sane crew would sail.
-import ./boat { Boat }
+import ./boat { Boat, track }
 import ./compass { degree }
 import ./log_file
 import ./maneuvers
@@ -87,28 +87,13 @@ test "the shortest gap costs a turn its figure, from the steady sailing to the e
   }
 }
 
-// Where the boat is at each sample, in meters east and north, by dead reckoning.
-fn track(log: [Sample]) -> List<(F64, F64)> {
-  var positions: List<(F64, F64)> = [(0.0, 0.0)], east = 0.0, north = 0.0
-  for at in 1..log.size {
-    for sample in log[at - 1..=at] {
-      meters =
-        F64(sample.speed) * 0.514444 * (log[at].time - log[at - 1].time).float_seconds() / 2.0
-      heading = (F64(sample.heading) / 1e6).to_radians()
-      east += meters * heading.sin()
-      north += meters * heading.cos()
-    }
-
-    positions.push((east, north))
-  }
-
-  positions
-}
-
 test "a loss is the lead of a ghost boat that sailed on" (steps: List<Step>, seed: Int) {
-  log = sail(steps).log_at_sea(seed)
+  // Few generated turns can be measured, so each session begins with two that can.
+  warm_up: List<Step> = [:cross_wind, :hold(20), :cross_wind, :hold(20), :silence(40)]
+  log = sail(warm_up + steps).log_at_sea(seed)
   positions = track(log)
   listings = ranking.rank(log, 5)
+  expect listings.count(listing => listing.verdict is :measured(_)) >= 2
   for listing in listings {
     :measured(loss) = listing.verdict else continue
     maneuver = listing.maneuver

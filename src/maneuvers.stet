@@ -149,6 +149,7 @@ pub fn find(log: [Sample]) -> List<Maneuver> {
     }
   }
 
+  // Each begins and ends where it should, and is measured along the right wind.
   claim every index, maneuver in result {
     last_end = if index > 0 { result[index - 1].end } else { 0 }
     if samples.is_in_time_order(log) {
@@ -182,6 +183,8 @@ pub fn find(log: [Sample]) -> List<Maneuver> {
   var maneuvers = List<Maneuver>()
   for index, turn in found {
     invariant every at in 0..index { maneuvers[at].turn == found[at] and maneuvers[at].fits(log) }
+
+    // This is why no sample is in two maneuvers.
     invariant every later in 0..index {
       every earlier in 0..later { maneuvers[earlier].end <= maneuvers[later].start }
     }

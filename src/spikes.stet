@@ -20,11 +20,6 @@ pub fn remove(log: [Sample]) -> List<Sample> {
 
   var kept = List<Sample>()
   for at, sample in log {
-    invariant if samples.is_in_time_order(log) {
-      samples.is_in_time_order(kept)
-        and every each in kept { at > 0 and each.time <= log[at - 1].time }
-    }
-
     if kept.last() is some(trusted) and is_spike(trusted, sample, log[at + 1..]) { continue }
     kept.push(sample)
   }

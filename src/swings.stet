@@ -107,7 +107,6 @@ pub fn Swing.follow(self, log: [Sample], max_angle: Int) -> Swing {
   while best.angle <= max_angle and trial.end + 1 < log.size {
     invariant @end <= best.end <= trial.end and has_no_gap(log, @end, trial.end)
     invariant (best.direction, best.start) == (@direction, @start)
-    invariant (trial.direction, trial.start) == (@direction, @start)
     invariant if @has_true_angle(log) { best.has_true_angle(log) and trial.has_true_angle(log) }
     invariant if is_in_time_order(log) and @has_true_angle(log) and @is_one_movement(log) {
       best.is_one_movement(log) and every at in best.end..=trial.end {

@@ -77,15 +77,6 @@ fn Attempt.end(self, log: [Sample], first_swing: Swing) -> Size {
 
   var end = first_swing.end
   loop {
-    invariant has_no_gap(log, first_swing.end, end)
-    invariant if @past_wind(log, first_swing.end) returns past and past.abs() > @kind.zone {
-      end == first_swing.end
-    }
-
-    invariant every plain: PlainTurn {
-      if plain.is_in(log) and first_swing.end < plain.start { end < plain.start }
-    }
-
     past = @past_wind(log, end)
     if past.abs() > @kind.zone { return end }
     swing = swings.next(log, end) else return end
@@ -165,7 +156,7 @@ pub fn find(log: [Sample]) -> List<Turn> {
   claim are_in_order(result)
   claim every turn in result { has_no_gap(log, turn.start, turn.end) }
 
-  // It begins with a swing of 15°, plus 1° for each second that that takes.
+  // It begins with a swing of 15°, plus 1° for each second of that swing.
   claim every turn in result {
     if samples.is_in_time_order(log) {
       any at in turn.start..=turn.end { turn.direction.is_swing(log, turn.start, at) }

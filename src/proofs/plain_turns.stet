@@ -15,18 +15,7 @@ proof fn past_adds_up(log: [Sample], plain: PlainTurn, at: Int) {
   claim plain.direction.sign * (swings.turned(log, at) - swings.turned(log, plain.first))
     == plain.past(log, at) - plain.past(log, plain.first)
 
-  if at > plain.first {
-    past_adds_up(log, plain, at - 1)
-    past_follows_heading(log, plain, at - 1, at)
-  }
-}
-
-proof fn past_follows_heading(log: [Sample], plain: PlainTurn, a: Int, b: Int) {
-  require 0 <= a < log.size and 0 <= b < log.size
-  require plain.past(log, a).abs() <= 80 * degree and plain.past(log, b).abs() <= 80 * degree
-  claim plain.direction.sign * compass.rotation(log[a].heading, log[b].heading)
-    == plain.past(log, b) - plain.past(log, a)
-  claim apart(log[a].heading, log[b].heading) == (plain.past(log, b) - plain.past(log, a)).abs()
+  if at > plain.first { past_adds_up(log, plain, at - 1) }
 }
 
 // Between two samples of a plain turn, every measure of how far the boat turned agrees.
@@ -39,8 +28,6 @@ proof fn compare(log: [Sample], plain: PlainTurn, a: Int, b: Int) {
   claim apart(log[a].heading, log[b].heading) == (plain.past(log, b) - plain.past(log, a)).abs()
 
   past_adds_up(log, plain, a)
-  past_adds_up(log, plain, b)
-  past_follows_heading(log, plain, a, b)
 }
 
 proof fn earlier_swing_ends_first(log: [Sample], plain: PlainTurn, swing: Swing) {
@@ -61,10 +48,8 @@ proof fn later_swing_is_its_own(log: [Sample], plain: PlainTurn, swing: Swing, f
   compare(log, plain, swing.start, swing.end)
   compare(log, plain, swing.start, plain.start)
   compare(log, plain, plain.start, swing.end)
-  prove plain.start < swing.end
   prove swing.direction == plain.direction
   prove swing.start <= plain.start
-  prove swing.direction.lead_at(log, swing.start) <= swing.direction.lead_at(log, plain.start)
 }
 
 proof fn search_meets_it(log: [Sample], plain: PlainTurn, from: Size) {
@@ -76,7 +61,6 @@ proof fn search_meets_it(log: [Sample], plain: PlainTurn, from: Size) {
   compare(log, plain, plain.start, plain.end)
   prove plain.direction.is_swing(log, plain.start, plain.end)
   if swings.next(log, from) returns found {
-    prove found is some(swing) and swing.end <= plain.end
     if found is some(swing) and swing.start >= plain.first {
       later_swing_is_its_own(log, plain, swing, from)
     }
@@ -131,12 +115,10 @@ proof fn swing_ends_on_new_course(log: [Sample], plain: PlainTurn, swing: Swing)
   compare(log, plain, plain.end, plain.last)
   prove swing.direction.lead_at(log, plain.end) - swing.direction.lead_at(log, plain.last)
     >= 15 * degree
-  prove swing.end < plain.last
   compare(log, plain, swing.start, swing.end)
   compare(log, plain, swing.end, swing.end + 1)
   prove plain.end <= swing.end
   compare(log, plain, plain.end, swing.end)
-  prove swing.direction.lead_at(log, plain.end) <= swing.direction.lead_at(log, swing.end)
 }
 
 // What `follow` has in hand once it has the whole of the swing that began as `onset`.

@@ -20,7 +20,7 @@
 ## Other rules
 Reading
 - A row with a blank or NaN reading, or the same time as the row before, is left out and counted.
-- So is a heading that leaps over 25°, and is more than halfway back within 2 seconds.
+- So is a heading that leaps over 25°, and is more than halfway back within 2 seconds. In a slower log it has until the next sample, if the samples on either side of it are on opposite sides of north. A leap is from the last heading that was kept, even over a gap.
 - Any other bad row, or a time that goes backward, stops the run. Speeds are 0 to 200 knots, and angles -180° to 360°.
 - More than 5 seconds between samples is a gap. Nothing is found or measured across one.
 

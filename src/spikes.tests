@@ -25,6 +25,31 @@ test "headings interpolated the long way round north are removed" {
   expect_removed(List.filled_by(9, step => 359.0 - 35.8 * F64(step + 1)), hertz: 10)
 }
 
+fn slow_log(headings: [F64], interval: Duration) -> List<Sample> {
+  var boat = Boat { wind: 315.0 }
+  for heading in headings {
+    boat.heading = heading
+    boat.sail(1)
+    boat.now += interval - 1s
+  }
+
+  boat.log
+}
+
+test "a heading averaged across north is removed from a slow log too" {
+  (before, after) = each((359.0, 1.0), (1.0, 359.0))
+  kept = remove(slow_log([before, before, each(72.0, 180.0, 288.0), after, after], each(3s, 5s)))
+
+  expect turns.find(kept).is_empty()
+  expect kept.size == 4
+}
+
+test "a slow log keeps a luff that only one sample saw, and headings between gaps" {
+  for log in [slow_log([1.0, 320.0, 2.0], 5s), slow_log([359.0, 180.0, 1.0], 6s)] {
+    expect remove(log) == log
+  }
+}
+
 test "a foiler's tack is kept" {
   var boat = Boat {}
   boat.sail(10)

@@ -106,6 +106,8 @@ fn wind_between(before: [Sample], after: [Sample]) -> Bearing {
 
 // The log as far as the start of the next turn, if there is one.
 pub fn until(log: [Sample], next: Turn?) -> [Sample] {
+  claim result.is_prefix_of(log) and result.size - 1 == (next?.start else (log.size - 1))
+
   if next is some(later) { log[..=later.start] } else { log }
 }
 

@@ -38,10 +38,14 @@ pub fn Kind.off_axis(self, heading: Bearing, wind: Bearing) -> Angle {
 }
 
 pub fn wind_before(log: [Sample], at: Size) -> Bearing {
+  claim result == samples.mean_wind_direction(log[samples.reach_back(log, at, 10s)..=at])
+
   samples.mean_wind_direction(log[samples.reach_back(log, at, wind_span)..=at])
 }
 
 pub fn wind_after(log: [Sample], at: Size) -> Bearing {
+  claim result == samples.mean_wind_direction(log[at..=samples.reach_ahead(log, at, 10s)])
+
   samples.mean_wind_direction(log[at..=samples.reach_ahead(log, at, wind_span)])
 }
 

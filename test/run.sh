@@ -22,3 +22,8 @@ code=0
 "$PROGRAM" missing.csv 2> errors || code=$?
 test "$code" = 2
 grep -q 'no such file or folder' errors
+
+code=0
+"$PROGRAM" day.csv > /dev/full 2> errors || code=$?
+test "$code" = 3
+grep -q 'the output is incomplete' errors

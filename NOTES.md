@@ -8,6 +8,9 @@
   gybe through less than about 25° may be missed, and a yaw of that size may pass for one.
 - **Does "regained speed" mean boat speed?** It's taken to, and not progress along the wind. So a boat
   that sails low to build speed isn't charged for staying low once the speed is back.
+- **Does the logger average headings across north,** writing 180° for 359° and 1°? One such row is
+  dropped, and so is a run of them that's over in 2 seconds. A longer run, or one at the very start or
+  end of the log, is taken for steering and may be listed as a turn.
 
 ## Rules that must always hold
 1. A wind shift without a change of heading never counts as a turn.
@@ -16,26 +19,27 @@
 4. A turn with no steady sailing before it gets no loss figure.
 5. A loss is the progress along the wind that steady sailing would have made, less what the boat made.
 6. Every turn that's found is listed once, and an aborted or back-to-back turn is never ranked.
+7. Nothing is found or measured across a gap, which is more than 5 seconds between samples.
 
 ## Other rules
 Reading
 - A row with a blank or NaN reading, or the same time as the row before, is left out and counted.
 - So is a heading that leaps over 25°, and is more than halfway back within 2 seconds. In a slower log it has until the next sample, if the samples on either side of it are on opposite sides of north. A leap is from the last heading that was kept, even over a gap.
 - Any other bad row, or a time that goes backward, stops the run. Speeds are 0 to 200 knots, and angles -180° to 360°.
-- More than 5 seconds between samples is a gap. Nothing is found or measured across one.
 
 Finding turns
 - The heading has to swing by 15°, plus 1° for each second that it takes.
-- The swing has to come within 20° of head to wind, or 10° of dead downwind, by the wind both before and after it.
+- The swing has to come within 20° of head to wind, or 10° of dead downwind, by the mean wind of both the 10 seconds before it and the 10 after.
 - A boat may hang there for 60 seconds in a tack, or 10 in a gybe, and still make one turn.
 - A turn that goes back to its old tack from there is aborted. A tack that stays there is stalled, and is listed with the aborted turns.
 - Bearing away onto a run, or from head to wind, isn't a turn.
 - A turn ends at a beam reach at the latest, so a penalty circle is a tack and a gybe.
 
 Measuring
+- A span such as 20 or 90 seconds runs on to the first sample that's at least that far away.
 - In steady sailing the heading stays within 10° of its mean, and the wind within 20°. The speed is at least 1 knot and three quarters of its peak, and its two halves' means are within 5%.
 - Progress is measured along the direction midway between the wind before the maneuver and after it, so that a shift isn't credited to the crew. Gusts, leeway and current aren't allowed for.
-- A turn is back to back if it starts within 25 seconds of the end of the last maneuver, even with a gap between them, or if the next turn cuts off its recovery. It gets no figure. A turn that had fully recovered is still ranked.
+- A turn is back to back if it starts within 25 seconds of the end of the last maneuver, even with a gap between them, or if the next turn cuts off its recovery. It gets no figure. A recovery is cut off if the speed isn't regained, and the next turn starts within 5 seconds of its end. A turn that had fully recovered is still ranked.
 - The entry starts at the last sample that's 5 seconds or more before the swing. If that's within 20 seconds of the last maneuver, the turn is back to back too.
 - An aborted turn gets a figure on the same terms as any other. If it's also back to back, it's listed as aborted.
 - There's no figure for a turn that starts over 70° from straight upwind or downwind, or that passes a beam reach before it has recovered, as at a mark.

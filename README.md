@@ -51,17 +51,58 @@ The **entry** is the 5 seconds before the heading swings, and **turning** lasts 
 carried on as in the 20 steady seconds before the entry. [NOTES.md](NOTES.md) has the finer rules.
 
 ## What's proved
-For any list of samples:
-- The heading really changes by at least 15° in every turn. So a boat that stays within 7° of one
-  heading has no turns, whatever the wind does, and even if that heading is north.
+These hold for any samples that the reader keeps, which are proved to be in order of time, and for
+the list that's handed to the report. A gap is more than 5 seconds between samples.
+
+**What counts as a turn** (src/turn_rules.stet). Here the wind is its mean over 10 seconds.
+- In every turn the heading swings by 15°, plus 1° for each second of the swing. So whatever the wind
+  does, no turn lies within a stretch where headings differ by less than 15°, or change by at most 1° a
+  second, even through north.
+- Every turn comes within 20° of head to wind, or for a gybe 10° of dead downwind, both by the wind before
+  it and by the wind after some part of it. So a change of course that stays clear of those is never listed.
+- A completed turn ends with the wind on the other side, and an aborted one on the same side, unless a
+  tack ends exactly downwind or a gybe exactly upwind. If the wind is the same before and after, a
+  completed turn put the bow or stern right through it.
+
+**Plain turns are never missed** (src/plain_turns.stet). Each is found as a completed turn of the right
+kind, with its ends less than 15 seconds out. A turn is plain if all this is true, with no gap:
+- The boat's headings differ by less than 15° for 80 seconds before it (or since the log began), and for 30 after.
+- It turns at 2° a second or more, between courses over 30° from upwind, or over 20° from downwind, and at most 80°.
+- The wind stays within 10° of one direction, from which those angles are measured.
+
+**Maneuvers** (src/maneuver_rules.stet)
 - No sample belongs to two maneuvers, and each maneuver's phases are in order.
+- There's no gap in a maneuver, in the sailing that it's compared with, or in the wind that's averaged for it.
+- The entry begins as described above, and a recovery that regains its speed ends as soon as it has.
+- A turn is back to back just when NOTES.md says. So one that starts within 25 seconds of the end of any
+  earlier maneuver has no figure and isn't ranked.
+
+**Losses** (src/loss_rules.stet)
 - A turn only has a loss figure if its entry follows 20 seconds with no gap, at 1 knot or more, in which
   headings differ by at most 20°, wind directions by 40° and speeds by a quarter.
-- Each turn that's found is in the list once. No aborted or back-to-back turn is ranked, and none is
-  ranked above one in its band that lost less.
+- A turn that's found does get a figure if it's clear of the one before, follows steady sailing within 70°
+  of upwind (downwind, for a gybe), and regains its speed in 90 seconds, before any gap, beam reach or
+  next turn. If it was completed, it's then ranked.
+- At the end of each phase, the loss so far is the progress that the steady sailing would have made, less
+  the boat's, rounded to 0.1 m. It's measured along the mean of the winds before and after. That proves
+  which floating-point formula is used, but not how accurate it is.
+
+**The list** (src/ranking.stet)
+- Each turn that's found is listed once, in the right section, and each section's turns are together.
+  No aborted or back-to-back turn is ranked.
+- A turn is ranked with its own kind, in the band that holds the mean wind speed before it, and never
+  above one in that band that lost less.
 
 ## What's only tested
-Reading the log and dropping compass spikes; that real turns are found, and rightly called tacks, gybes,
-aborted or back to back; where the phases begin and end; that a good turn gets a figure, and the figure
-itself, which is compared with hand calculation and dead reckoning; and printing the list. All the test
-logs are simulated.
+- Reading the log's values, dropping compass spikes, and printing the list, with its medians and other columns.
+- The mean of a run of headings or wind directions, which the proofs take as given.
+- That turns which aren't plain are found, such as aborted ones or those in quick succession, and where
+  their turning begins and ends.
+- Where a failed recovery ends, and which reason is shown for it.
+- That the meters agree with hand calculation and with a ghost boat's dead reckoning, and that a crew
+  that loses more speed never shows a smaller loss.
+- That moving north changes nothing in the analysis, and that a long gap makes two logs of one.
+- The order of the sections, and of equal losses.
+- That the program finishes and doesn't crash. The proofs are about runs that finish.
+
+All the test logs are simulated.

@@ -73,7 +73,8 @@ kind, with its ends less than 15 seconds out. A turn is plain if all this is tru
 **Maneuvers** (src/maneuver_rules.stet)
 - No sample belongs to two maneuvers, and each maneuver's phases are in order.
 - There's no gap in a maneuver, in the sailing that it's compared with, or in the wind that's averaged for it.
-- The entry begins as described above, and a recovery that regains its speed ends as soon as it has.
+- The entry reaches back 5 seconds, unless a gap, the log's start or the last maneuver is nearer. A
+  recovery that regains its speed ends as soon as it has.
 - A turn is back to back just when NOTES.md says. So one that starts within 25 seconds of the end of any
   earlier maneuver has no figure and isn't ranked.
 

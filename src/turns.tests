@@ -83,6 +83,26 @@ test "a tack that hangs head to wind is one turn" {
   expect_turns(45.0, [(5, 45.0, 0.0), (pause, 0.0, 0.0), (5, 45.0, 0.0)], expected)
 }
 
+test "a tack that's eased out of isn't stalled" {
+  expect_turns(45.0, [(6, 60.0, 0.0), (30, 30.0, 0.0)], "completed tack")
+}
+
+test "a tack into a passing header isn't joined to the next tack" {
+  expect_turns(
+    40.0,
+    [(8, 80.0, 22.0), (10, 0.0, 0.0), (10, 0.0, -22.0), (35, 0.0, 0.0), (8, -80.0, 0.0)],
+    "completed tack, completed tack",
+  )
+}
+
+test "a luff that's eased out of isn't joined to the next tack" {
+  expect_turns(
+    45.0,
+    [(4, 33.0, 0.0), (33, -25.0, 0.0), (20, 0.0, 0.0), (8, 82.0, 0.0)],
+    "aborted tack, completed tack",
+  )
+}
+
 test "a double tack is two turns" {
   expect_turns(45.0, [(8, 90.0, 0.0), (8, -90.0, 0.0)], "completed tack, completed tack")
 }

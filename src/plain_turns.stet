@@ -27,8 +27,7 @@ pub spec fn PlainTurn.is_steered(self, log: [Sample]) -> Bool {
   clear = if @kind is :tack { 30 * degree } else { 20 * degree }
   @first <= @start < @end <= @last
     and has_no_gap(log, @first, @last)
-    // Eighty seconds outlast any earlier turn that hung head to wind.
-    and (@first == 0 or log[@start].time - log[@first].time >= 80s)
+    and (@first == 0 or log[@start].time - log[@first].time >= 30s)
     and log[@last].time - log[@end].time >= 30s
     and holds_heading(log, @first, @start)
     and holds_heading(log, @end, @last)

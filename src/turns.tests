@@ -103,6 +103,26 @@ test "a luff that's eased out of isn't joined to the next tack" {
   )
 }
 
+type Luff = Int where 30 <= it <= 60
+type Rest = Int where 10 <= it <= 100
+
+test "a tack is named by the side that the boat sails off on" (
+  luff: Luff,
+  goes_through: Bool,
+  rest: Rest,
+  wind: Bearing,
+) {
+  var boat = Boat { wind: F64(wind) / 1e6, heading: F64(wind) / 1e6 - 45.0 }
+  boat.sail(40)
+  boat.sail(5, turn: F64(luff))
+  boat.sail(65, turn: F64(if goes_through { 90 - luff } else { -luff }))
+  boat.sail(rest)
+  boat.maneuver(if goes_through { -90.0 } else { 90.0 })
+
+  first = if goes_through { "completed" } else { "aborted" }
+  expect names(boat.log) == "{first} tack, completed tack"
+}
+
 test "a double tack is two turns" {
   expect_turns(45.0, [(8, 90.0, 0.0), (8, -90.0, 0.0)], "completed tack, completed tack")
 }

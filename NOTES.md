@@ -31,6 +31,7 @@ Finding turns
 - The heading has to swing by 15°, plus 1° for each second that it takes.
 - The swing has to come within 20° of head to wind, or 10° of dead downwind, by the mean wind of both the 10 seconds before it and the 10 after.
 - A boat may hang there for 60 seconds in a tack, or 10 in a gybe, and still make one turn.
+- The hanging is over once the boat stays further than that from the wind for 10 seconds, even if it got there slowly or by a shift. A tack's turning then ends where those seconds begin.
 - A turn that goes back to its old tack from there is aborted. A tack that stays there is stalled, and is listed with the aborted turns.
 - Bearing away onto a run, or from head to wind, isn't a turn.
 - A turn ends at a beam reach at the latest, so a penalty circle is a tack and a gybe.

@@ -66,7 +66,7 @@ the list that's handed to the report. A gap is more than 5 seconds between sampl
 
 **Plain turns are never missed** (src/plain_turns.stet). Each is found as a completed turn of the right
 kind, with its ends less than 15 seconds out. A turn is plain if all this is true, with no gap:
-- The boat's headings differ by less than 15° for 80 seconds before it (or since the log began), and for 30 after.
+- The boat's headings differ by less than 15° for 30 seconds before it (or since the log began), and for 30 after.
 - It turns at 2° a second or more, between courses over 30° from upwind, or over 20° from downwind, and at most 80°.
 - The wind stays within 10° of one direction, from which those angles are measured.
 

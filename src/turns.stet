@@ -49,6 +49,35 @@ pub fn wind_after(log: [Sample], at: Size) -> Bearing {
   samples.mean_wind_direction(log[at..=samples.reach_ahead(log, at, wind_span)])
 }
 
+// Whether the boat stays out of mid-turn for a while from `at`, which a yaw doesn't do.
+fn Kind.sails_clear(self, log: [Sample], at: Size) -> Bool {
+  wind = wind_after(log, at)
+  run = log[at..=samples.reach_ahead(log, at, wind_span)]
+  run.all(sample => @off_axis(sample.heading, wind).abs() > @zone)
+}
+
+fn Kind.first_clear(self, log: [Sample], first: Size, last: Size) -> Size? {
+  claim if result is some(at) { first <= at <= last }
+  claim every plain: PlainTurn {
+    if plain.is_in(log) and first < plain.first <= last { result is some(at) and at <= plain.first }
+  }
+
+  for at in first..last + 1 {
+    invariant every plain: PlainTurn {
+      if plain.is_in(log) { not first < plain.first < at }
+    }
+
+    if @sails_clear(log, at) { return at }
+    prove every plain: PlainTurn {
+      if plain.is_in(log) and first < plain.first { plain.first != at }
+    } by {
+      first_course_is_clear(log, plain, self)
+    }
+  }
+
+  none
+}
+
 // The turn that a swing is heading for, and the angle that it has to go to reach the wind.
 type Attempt { kind: Kind, direction: Direction, to_go: Int }
 
@@ -83,14 +112,27 @@ fn Attempt.end(self, log: [Sample], first_swing: Swing) -> Size {
   loop {
     past = @past_wind(log, end)
     if past.abs() > @kind.zone { return end }
-    swing = swings.next(log, end) else return end
-    if swing.start > samples.reach_ahead(log, end, @kind.max_pause) { return end }
+    next = swings.next(log, end)
+    limit = samples.reach_ahead(log, end, @kind.max_pause)
+    prove every plain: PlainTurn {
+      if plain.is_in(log) and end < plain.start { end < plain.first }
+    } by {
+      hangs_before_it(log, plain, self, end)
+    }
+
+    // The helm or the wind may take the boat out of mid-turn with no swing. That finishes a tack,
+    // but a boat on a run needn't have been gybing at all.
+    if @kind.first_clear(log, end, min(limit, next?.start else limit)) is some(clear) {
+      return if @kind is :tack { clear } else { end }
+    }
+
+    swing = next else return end
+    if swing.start > limit { return end }
     to_beam = if swing.direction == @direction { right_angle - past } else { right_angle + past }
     whole = swing.follow(log, to_beam)
     prove every plain: PlainTurn {
       if plain.is_in(log) and end < plain.start { whole.end < plain.start }
     } by {
-      pause_ends_first(log, plain, self, end, swing)
       earlier_swing_ends_first(log, plain, whole)
     }
 

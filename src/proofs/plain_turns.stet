@@ -80,27 +80,30 @@ proof fn wind_is_close(log: [Sample], plain: PlainTurn, at: Size, mean: Bearing)
   }
 }
 
-// An earlier attempt that's hanging at `end` can't take the plain turn's swing for its own.
-proof fn pause_ends_first(
-  log: [Sample],
-  plain: PlainTurn,
-  attempt: Attempt,
-  end: Size,
-  swing: Swing,
-) {
+// An earlier attempt can't be hanging on the plain turn's first course.
+proof fn hangs_before_it(log: [Sample], plain: PlainTurn, attempt: Attempt, end: Size) {
   require plain.is_in(log) and end < plain.start
   require attempt.past_wind(log, end) returns _
   require attempt.past_wind(log, end).abs() <= attempt.kind.zone
-  require swings.next(log, end) returns _
-  require swings.next(log, end) == swing
-  require samples.reach_ahead(log, end, attempt.kind.max_pause) returns _
-  require swing.start <= samples.reach_ahead(log, end, attempt.kind.max_pause)
-  claim swing.start < plain.first
+  claim end < plain.first
 
   if end >= plain.first { wind_is_close(log, plain, end, wind_after(log, end)) }
-  prove end < plain.first
-  search_meets_it(log, plain, end)
-  prove if swing.start > end { log[swing.start - 1].time - log[end].time < 60s }
+}
+
+// And that course ends the pause of one that hung before it.
+proof fn first_course_is_clear(log: [Sample], plain: PlainTurn, kind: Kind) {
+  require plain.is_in(log)
+  claim if plain.first > 0 and kind.sails_clear(log, plain.first) returns is_clear { is_clear }
+
+  if plain.first > 0 and kind.sails_clear(log, plain.first) returns _ {
+    wind = wind_after(log, plain.first)
+    prove samples.reach_ahead(log, plain.first, 10s) <= plain.start
+    prove every at in plain.first..=plain.start {
+      kind.off_axis(log[at].heading, wind).abs() > kind.zone
+    } by {
+      wind_is_close(log, plain, at, wind)
+    }
+  }
 }
 
 proof fn swing_ends_on_new_course(log: [Sample], plain: PlainTurn, swing: Swing) {

@@ -39,6 +39,10 @@ test "gybes, wide or narrow" {
 
 test "a tack on a header is a tack" { expect_turns(45.0, [(6, 60.0, -30.0)], "completed tack") }
 
+test "a tack some seconds after a big header is a tack" {
+  expect_turns(40.0, [(3, 0.0, -24.0), (10, 0.0, 0.0), (6, 56.0, 0.0)], "completed tack")
+}
+
 test "a wind shift across the bow or the stern is no turn" {
   expect_turns(each(45.0, 150.0), [(each(1, 20), 0.0, each(-100.0, 100.0, 360.0))], "")
 }

@@ -43,6 +43,30 @@ test "a tack some seconds after a big header is a tack" {
   expect_turns(40.0, [(3, 0.0, -24.0), (10, 0.0, 0.0), (6, 56.0, 0.0)], "completed tack")
 }
 
+type Pinch = Int where 3 <= it <= 40
+type Wait = Int where 10 <= it <= 25
+
+test "sailing on one tack and steering onto the other is a tack, however close to the wind it began" (
+  pinch: Pinch,
+  is_headed: Bool,
+  wait: Wait,
+  direction: Direction,
+) {
+  side = F64(direction.sign)
+  closer = side * F64(40 - pinch)
+  var boat = Boat { heading: -side * 40.0 }
+  boat.sail(40)
+  if is_headed { boat.sail(5, shift: -closer) } else { boat.sail(40, turn: closer) }
+  boat.sail(wait)
+  boat.maneuver(side * F64(pinch + 40))
+
+  expect names(boat.log) == "completed tack"
+}
+
+test "getting under way from head to wind is no turn, even through the wind" {
+  expect_turns(each(0.0, 12.0), [(8, each(60.0, -40.0), 0.0)], "")
+}
+
 test "a wind shift across the bow or the stern is no turn" {
   expect_turns(each(45.0, 150.0), [(each(1, 20), 0.0, each(-100.0, 100.0, 360.0))], "")
 }

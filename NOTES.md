@@ -33,7 +33,7 @@ Finding turns
 - A boat may hang there for 60 seconds in a tack, or 10 in a gybe, and still make one turn.
 - The hanging is over once the boat stays further than that from the wind for 10 seconds, even if it got there slowly or by a shift. A tack's turning then ends where those seconds begin.
 - A turn that goes back to its old tack from there is aborted. A tack that stays there is stalled, and is listed with the aborted turns.
-- Bearing away onto a run, or from head to wind, isn't a turn.
+- Bearing away onto a run, or from head to wind, isn't a turn. But a tack that starts within 20° of the wind counts if it's completed, and the boat sailed clear on its old tack in the 60 seconds before.
 - A turn ends at a beam reach at the latest, so a penalty circle is a tack and a gybe.
 
 Measuring

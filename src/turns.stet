@@ -140,16 +140,28 @@ fn Attempt.end(self, log: [Sample], first_swing: Swing) -> Size {
   }
 }
 
-// What came of an attempt that ended `past` the wind. It's none for a plain change of course, such
-// as bearing away onto a run, or getting under way from head to wind.
-fn Attempt.outcome(self, past: Int) -> Outcome? {
-  zone = @kind.zone
-  is_through = match @kind {
-    :tack => @to_go > zone and past > zone
-    :gybe => @to_go > 0 and past > 0
+// Whether the boat was really on its old tack at `start`, and not just lying head to wind.
+fn Attempt.leaves_old_side(self, log: [Sample], start: Size) -> Bool {
+  claim if result { @to_go > 0 } else { @to_go <= @kind.zone }
+
+  if @to_go <= 0 { return false }
+  if @to_go > @kind.zone or @kind is :gybe { return true }
+
+  // It may have been headed, or have pinched.
+  for at in samples.reach_back(log, start, @kind.max_pause)..start {
+    if @past_wind(log, at) < 0 and @kind.sails_clear(log, at) { return true }
   }
 
-  if is_through { return :completed }
+  false
+}
+
+// What came of an attempt. It's none for a plain change of course, such as bearing away onto a run,
+// or getting under way from head to wind.
+fn Attempt.outcome(self, log: [Sample], start: Size, end: Size) -> Outcome? {
+  zone = @kind.zone
+  past = @past_wind(log, end)
+  is_through = past > if @kind is :tack { zone } else { 0 }
+  if is_through and @leaves_old_side(log, start) { return :completed }
   if @to_go <= zone or @to_go > right_angle { return none }
   if past < -zone { return :aborted }
   if @kind is :tack { :stalled } else { none }
@@ -185,7 +197,7 @@ fn follow(log: [Sample], onset: Swing) -> (Turn?, Size) {
   proof reaches_from_end(log, swing, attempt.kind, wind_after(log, swing.end))
 
   end = attempt.end(log, swing)
-  outcome = attempt.outcome(attempt.past_wind(log, end)) else return (none, end)
+  outcome = attempt.outcome(log, swing.start, end) else return (none, end)
   turn = Turn { kind: attempt.kind, outcome, direction: swing.direction, start: swing.start, end }
   proof outcome_is_right(log, turn, wind_before(log, turn.start), wind_after(log, end))
   (turn, end)

@@ -26,10 +26,13 @@ proof fn outcome_is_right(log: [Sample], turn: Turn, before: Bearing, after: Bea
 
   spec to_go = -turn.direction.sign * turn.kind.off_axis(log[turn.start].heading, before)
   spec past = turn.direction.sign * turn.kind.off_axis(log[turn.end].heading, after)
-  spec attempt = Attempt { kind: turn.kind, direction: turn.direction, to_go }
-  claim if to_go < half_circle and attempt.outcome(past) == turn.outcome {
-    turn.ends_as_named(log, before, after)
+  spec fits = match turn.outcome {
+    :completed => past > 0
+    :aborted => past < 0
+    :stalled => turn.kind is :tack and past.abs() <= turn.kind.zone
   }
+
+  claim if 0 < to_go < half_circle and fits { turn.ends_as_named(log, before, after) }
 }
 
 proof fn changing_sides_crosses_the_wind(

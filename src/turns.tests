@@ -97,6 +97,14 @@ test "changes of course on one tack are no turns, even through north" {
 
 test "bearing away onto a run is no turn" { expect_turns(135.0, [(8, -37.0, 0.0)], "") }
 
+test "bearing away almost square isn't a gybe, though a wave takes the stern through" {
+  expect_turns(140.0, [(5, -37.0, 0.0)], "")
+}
+
+test "a gybe that waits dead downwind for the pole is one gybe" {
+  expect_turns(140.0, [(5, -40.0, 0.0), (20, 0.0, 0.0), (5, -40.0, 0.0)], "completed gybe")
+}
+
 test "a tack that turns back is aborted, even from just past the wind" {
   luff = each(35.0, 55.0)
   expect_turns(45.0, [(5, luff, 0.0), (each(1, 30), 0.0, 0.0), (5, -luff, 0.0)], "aborted tack")

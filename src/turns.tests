@@ -105,6 +105,27 @@ test "a gybe that waits dead downwind for the pole is one gybe" {
   expect_turns(140.0, [(5, -40.0, 0.0), (20, 0.0, 0.0), (5, -40.0, 0.0)], "completed gybe")
 }
 
+type OffSquare = Int where -9 <= it <= 9
+type Pause = Int where 1 <= it <= 50
+
+test "a spell on a run makes one gybe if the boat leaves it on the other side" (
+  off_square: OffSquare,
+  pause: Pause,
+  direction: Direction,
+  seed: Int,
+) {
+  side = F64(direction.sign)
+  var boat = Boat { heading: 180.0 - side * 40.0, hertz: 5 }
+  boat.sail(40)
+  boat.sail(5, turn: side * F64(40 + off_square))
+  boat.sail(pause)
+  if off_square <= -3 and pause >= 15 { expect names(boat.log_at_sea(seed)) == "" }
+
+  boat.maneuver(side * F64(40 - off_square))
+  expect names(boat.log) == "completed gybe"
+  expect names(boat.log_at_sea(seed)) == "completed gybe"
+}
+
 test "a tack that turns back is aborted, even from just past the wind" {
   luff = each(35.0, 55.0)
   expect_turns(45.0, [(5, luff, 0.0), (each(1, 30), 0.0, 0.0), (5, -luff, 0.0)], "aborted tack")

@@ -30,7 +30,8 @@ Reading
 Finding turns
 - The heading has to swing by 15°, plus 1° for each second that it takes.
 - The swing has to come within 20° of head to wind, or 10° of dead downwind, by the mean wind of both the 10 seconds before it and the 10 after.
-- A boat may hang there for 60 seconds in a tack, or 10 in a gybe, and still make one turn.
+- A boat may hang there for 60 seconds in a tack, or 10 in a gybe, and still make one turn. A gybe has 60 too if it goes on from within 5° of dead downwind.
+- Within 10° of dead downwind, a gybe has to change sides by the mean heading over 10 seconds too.
 - The hanging is over once the boat stays further than that from the wind for 10 seconds, even if it got there slowly or by a shift. A tack's turning then ends where those seconds begin.
 - A turn that goes back to its old tack from there is aborted. A tack that stays there is stalled, and is listed with the aborted turns.
 - Bearing away onto a run, or from head to wind, isn't a turn. But a tack that starts within 20° of the wind counts if it's completed, and the boat sailed clear on its old tack in the 60 seconds before.

@@ -17,7 +17,10 @@ pub table Kind | axis: Int   | zone: Int   | max_pause: Duration {
   gybe         | half_circle | 10 * degree | 10s
 }
 
-// A stalled tack is one that the boat was never seen to steer out of.
+// This close to dead downwind, the instruments can't tell which gybe the boat is on.
+const square = 5 * degree
+
+// A stalled tack is one that the boat was never seen to sail out of.
 pub type Outcome = completed | aborted | stalled
 
 // The boat turns from the sample `start` to the sample `end`, at first toward `direction`.
@@ -98,6 +101,27 @@ fn Attempt.past_wind(self, log: [Sample], at: Size) -> Int {
   @direction.sign * @kind.off_axis(log[at].heading, wind_after(log, at))
 }
 
+// The same on average, over the seconds before `at` or those after. A swing begins and ends on the
+// furthest yaw, so one heading can't settle a matter of a few degrees.
+fn Attempt.mean_past_before(self, log: [Sample], at: Size) -> Int {
+  heading = samples.mean_heading(log[samples.reach_back(log, at, wind_span)..=at])
+  @direction.sign * @kind.off_axis(heading, wind_before(log, at))
+}
+
+fn Attempt.mean_past_after(self, log: [Sample], at: Size) -> Int {
+  heading = samples.mean_heading(log[at..=samples.reach_ahead(log, at, wind_span)])
+  @direction.sign * @kind.off_axis(heading, wind_after(log, at))
+}
+
+// How long the boat may hang before the `next` swing. Neither half of a gybe that waits square is a
+// turn by itself, so it gets as long as a tack.
+fn Attempt.max_pause(self, log: [Sample], next: Swing?) -> Duration {
+  goes_on_from_square = next is some(swing)
+    and swing.direction == @direction
+    and @mean_past_before(log, swing.start).abs() <= square
+  if goes_on_from_square { Kind.tack.max_pause } else { @kind.max_pause }
+}
+
 // Where the attempt ends, after any more swings that the boat makes from hanging in mid-turn.
 fn Attempt.end(self, log: [Sample], first_swing: Swing) -> Size {
   require first_swing.end < log.size
@@ -113,7 +137,7 @@ fn Attempt.end(self, log: [Sample], first_swing: Swing) -> Size {
     past = @past_wind(log, end)
     if past.abs() > @kind.zone { return end }
     next = swings.next(log, end)
-    limit = samples.reach_ahead(log, end, @kind.max_pause)
+    limit = samples.reach_ahead(log, end, @max_pause(log, next))
     prove every plain: PlainTurn {
       if plain.is_in(log) and end < plain.start { end < plain.first }
     } by {
@@ -140,12 +164,13 @@ fn Attempt.end(self, log: [Sample], first_swing: Swing) -> Size {
   }
 }
 
-// Whether the boat was really on its old tack at `start`, and not just lying head to wind.
+// Whether the boat was really on its old tack at `start`, and not just yawing or head to wind.
 fn Attempt.leaves_old_side(self, log: [Sample], start: Size) -> Bool {
   claim if result { @to_go > 0 } else { @to_go <= @kind.zone }
 
   if @to_go <= 0 { return false }
-  if @to_go > @kind.zone or @kind is :gybe { return true }
+  if @to_go > @kind.zone { return true }
+  if @kind is :gybe { return @mean_past_before(log, start) < 0 }
 
   // It may have been headed, or have pinched.
   for at in samples.reach_back(log, start, @kind.max_pause)..start {
@@ -160,7 +185,7 @@ fn Attempt.leaves_old_side(self, log: [Sample], start: Size) -> Bool {
 fn Attempt.outcome(self, log: [Sample], start: Size, end: Size) -> Outcome? {
   zone = @kind.zone
   past = @past_wind(log, end)
-  is_through = past > if @kind is :tack { zone } else { 0 }
+  is_through = past > zone or (@kind is :gybe and past > 0 and @mean_past_after(log, end) > 0)
   if is_through and @leaves_old_side(log, start) { return :completed }
   if @to_go <= zone or @to_go > right_angle { return none }
   if past < -zone { return :aborted }

@@ -34,6 +34,17 @@ test "one fast reading doesn't end a recovery" {
   expect bounds(boat) == [(35, 40, 50, 68)]
 }
 
+test "a boat that's still slowing when the turn ends hasn't recovered" {
+  var boat = Boat { heading: 145.0 }
+  boat.sail(40)
+  boat.sail(6, turn: 70.0)
+  boat.sail(12, gain: -1.8)
+  boat.sail(20, gain: 1.8)
+  boat.sail(30)
+
+  expect bounds(boat) == [(35, 40, 46, 74)]
+}
+
 test "a turn during a recovery ends it, and both are back to back" {
   var boat = under_way()
   boat.sail(10, turn: 90.0, gain: -4.0)

@@ -1,4 +1,4 @@
-import ./boat { Boat }
+import ./boat { Boat, knots }
 
 fn bounds(boat: Boat) -> List<(Int, Int, Int, Int)> {
   find(boat.log)
@@ -43,6 +43,31 @@ test "a boat that's still slowing when the turn ends hasn't recovered" {
   boat.sail(30)
 
   expect bounds(boat) == [(35, 40, 46, 74)]
+}
+
+type Dip = Int where 16 <= it <= 60
+type Slowing = Int where 1 <= it <= 15
+type Delay = Int where 0 <= it <= 15
+type Turning = Int where 3 <= it <= 15
+
+test "a maneuver takes in its slowest moment, whether that's in the turn or after it" (
+  percent: Dip,
+  slowing: Slowing,
+  turning: Turning,
+  delay: Delay,
+) {
+  var boat = under_way()
+  boat.sail(turning, turn: 90.0)
+  boat.sail(80)
+  dip = 8.0 * F64(percent) / 100.0
+  first_slows = 40 + min(delay, turning)
+  slowest = first_slows + slowing
+  for at in first_slows..slowest + 20 {
+    share = if at < slowest { F64(slowest - at) / F64(slowing) } else { F64(at - slowest) / 20.0 }
+    boat.log[at].speed = knots(8.0 - dip * (1.0 - share))
+  }
+
+  expect find(boat.log) is [maneuver] and maneuver.end > slowest and maneuver.recovery is :regained
 }
 
 test "a turn during a recovery ends it, and both are back to back" {

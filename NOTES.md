@@ -40,6 +40,7 @@ Finding turns
 Measuring
 - A span such as 20 or 90 seconds runs on to the first sample that's at least that far away.
 - In steady sailing the heading stays within 10° of its mean, and the wind within 20°. The speed is at least 1 knot and three quarters of its peak, and its two halves' means are within 5%.
+- Holding 95% of the speed means having it at both ends of the 5 seconds, and on average. A dip that only starts after that isn't charged to the turn.
 - Progress is measured along the direction midway between the wind before the maneuver and after it, so that a shift isn't credited to the crew. Gusts, leeway and current aren't allowed for.
 - A turn is back to back if it starts within 25 seconds of the end of the last maneuver, even with a gap between them, or if the next turn cuts off its recovery. It gets no figure. A recovery is cut off if the speed isn't regained, and the next turn starts within 5 seconds of its end. A turn that had fully recovered is still ranked.
 - The entry starts at the last sample that's 5 seconds or more before the swing. If that's within 20 seconds of the last maneuver, the turn is back to back too.

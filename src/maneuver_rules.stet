@@ -18,12 +18,13 @@ spec fn Maneuver.is_cut_off(self, log: [Sample], next: Turn?) -> Bool {
     and later.start <= reach_ahead(log, @end, 5s)
 }
 
-// At `at` the boat has 95% of `speed`, and keeps that on average for 5 seconds.
+// At `at` the boat has 95% of `speed`, keeps that on average for 5 seconds, and still has it then.
 pub spec fn has_speed_back(log: [Sample], at: Int, speed: Knots) -> Bool {
   if not 0 <= at < log.size { return false }
   last = reach_ahead(log, at, 5s)
   log[last].time - log[at].time >= 5s
     and log[at].speed.units * 100 >= speed.units * 95
+    and log[last].speed.units * 100 >= speed.units * 95
     and if samples.mean_speed(log[at..=last]) returns mean { mean.units * 100 >= speed.units * 95 }
 }
 

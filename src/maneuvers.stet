@@ -9,7 +9,8 @@ import ./turns { Turn }
 const entry_span = 5s
 const max_recovery = 90s
 
-// The boat has regained speed when it has this share of its earlier speed, and holds it on average.
+// The boat has regained speed when it has this share of its earlier speed at both ends of this
+// span, and on average. A boat that's on its way down lacks it at the end.
 const regained_percent = 95
 const hold_span = 5s
 
@@ -76,6 +77,7 @@ fn recover(log: [Sample], turn: Turn, before: [Sample]) -> (Size, Recovery) {
 
     if samples.duration(hold) >= hold_span
         and log[at].speed >= target
+        and hold[hold.size - 1].speed >= target
         and samples.mean_speed(hold) >= target {
       return (at, :regained)
     }

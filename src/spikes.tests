@@ -44,6 +44,15 @@ test "a heading averaged across north is removed from a slow log too" {
   expect kept.size == 4
 }
 
+test "headings averaged across north make no turn, in a run or at either end of the log" {
+  logs: List<List<F64>> = [
+    [359.0, 359.0, 269.5, 180.0, 90.5, 1.0, 1.0],
+    [180.0, 1.0, 1.0],
+    [1.0, 1.0, 180.0],
+  ]
+  for headings in logs { expect turns.find(remove(slow_log(headings, 1s))).is_empty() }
+}
+
 test "a slow log keeps a luff that only one sample saw, and headings between gaps" {
   for log in [slow_log([1.0, 320.0, 2.0], 5s), slow_log([359.0, 180.0, 1.0], 6s)] {
     expect remove(log) == log

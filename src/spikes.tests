@@ -53,6 +53,51 @@ test "headings averaged across north make no turn, in a run or at either end of 
   for headings in logs { expect turns.find(remove(slow_log(headings, 1s))).is_empty() }
 }
 
+// What a logger writes if it takes the plain mean of each `window` of headings.
+fn averaged(log: [Sample], window: Int) -> List<Sample> {
+  List.filled_by(log.size - window, at => Sample {
+    ..log[at],
+    heading: log[at..at + window].sum(sample => sample.heading) / window,
+  })
+}
+
+type Hertz = Int where 1 <= it <= 20
+type Tenths = Int where 10 <= it <= 80
+type Wind = Int where 0 <= it < 360
+
+test "passing north is no turn, however the logger averages it and wherever the log is cut" (
+  hertz: Hertz,
+  tenths: Tenths,
+  wind: Wind,
+  goes_right: Bool,
+  position: u16,
+) {
+  side = if goes_right { 1.0 } else { -1.0 }
+  var boat = Boat { heading: -side, wind: F64(wind), hertz }
+  boat.sail(10)
+  boat.heading = side
+  boat.sail(10)
+  var log = averaged(boat.log, tenths * hertz / 10)
+  expect turns.find(remove(log)).is_empty()
+
+  cut = Int(position) % log.size
+  expect turns.find(remove(log[..cut])).is_empty()
+  expect turns.find(remove(log[cut..])).is_empty()
+
+  for at in cut..log.size { log[at].time += 10s }
+  expect turns.find(remove(log)).is_empty()
+}
+
+test "a tack through north is still one tack if the logger averages it" (hertz: Hertz) {
+  side = each(1.0, -1.0)
+  var boat = Boat { heading: -side * 44.5, hertz }
+  boat.sail(20)
+  boat.maneuver(side * 90.0)
+
+  expect turns.find(remove(averaged(boat.log, each(1..5) * hertz)))
+    is [turns.Turn { kind: :tack, outcome: :completed, .. }]
+}
+
 test "a slow log keeps a luff that only one sample saw, and headings between gaps" {
   for log in [slow_log([1.0, 320.0, 2.0], 5s), slow_log([359.0, 180.0, 1.0], 6s)] {
     expect remove(log) == log

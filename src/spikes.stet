@@ -6,6 +6,16 @@ import ./samples { Sample }
 const min_leap = 25 * degree
 const max_span = 2s
 
+// No yacht keeps up this rate for most of a circle.
+const spin_per_second = 40 * degree
+const min_spin = 270 * degree
+
+// Where the log breaks off in a spin, this much of it could pass for a swing.
+const min_cut_spin = 15 * degree
+
+// A boat that's turning through north is this far from it when the averaging begins and ends.
+const north_margin = 45 * degree
+
 fn passes_north(before: Sample, sample: Sample, after: Sample) -> Bool {
   (after.heading - before.heading).abs() > compass.half_circle
     and not samples.is_gap(before, sample)
@@ -24,13 +34,64 @@ fn is_spike(trusted: Sample, sample: Sample, later: [Sample]) -> Bool {
   later[..soon].any(next => compass.rotation(trusted.heading, next.heading).abs() * 2 < leap)
 }
 
+// Follows the heading from `start` while it's ahead of `spin_per_second`. Returns the sample where
+// it's furthest ahead, and how far it has turned by then.
+fn fast_run(log: [Sample], start: Size) -> (Size, Int) {
+  require start < log.size
+  claim start <= result.0 < log.size
+
+  var best: (Size, Int) = (start, 0), best_lead = 0, turned = 0
+  for at in start + 1..log.size {
+    turned += compass.rotation(log[at - 1].heading, log[at].heading)
+    lead = turned.abs() - (log[at].time - log[start].time).micros() * (spin_per_second / 1_000_000)
+    if lead <= 0 or samples.is_gap(log[at - 1], log[at]) { break }
+    if lead > best_lead { (best, best_lead) = ((at, turned.abs()), lead) }
+    if turned.abs() >= compass.circle { break }
+  }
+
+  best
+}
+
+fn is_near_north(sample: Sample) -> Bool {
+  compass.rotation(0, sample.heading).abs() <= north_margin
+}
+
+// A running mean that passes north spins the long way round. If that begins at `start`, this gives
+// the first false sample and the one after the last. A spin's two ends are true headings, unless
+// the log breaks off there.
+fn spin_from(log: [Sample], start: Size) -> (Int, Int)? {
+  require start < log.size
+
+  (end, angle) = fast_run(log, start)
+  starts_cut = start == 0 or samples.is_gap(log[start - 1], log[start])
+  ends_cut = end + 1 == log.size or samples.is_gap(log[end], log[end + 1])
+  min_angle = if starts_cut or ends_cut { min_cut_spin } else { min_spin }
+  if angle < min_angle { return none }
+  if not (starts_cut or is_near_north(log[start])) { return none }
+  if not (ends_cut or is_near_north(log[end])) { return none }
+
+  // A first heading isn't false just because the second is.
+  if starts_cut and is_spike(log[start], log[start + 1], log[start + 2..]) { return none }
+  (if starts_cut { start } else { start + 1 }, if ends_cut { end + 1 } else { end })
+}
+
 pub fn remove(log: [Sample]) -> List<Sample> {
   claim if samples.is_in_time_order(log) { samples.is_in_time_order(result) }
 
-  var kept = List<Sample>()
+  var kept = List<Sample>(), resume = 0
   for at, sample in log {
+    if at < resume { continue }
+    spin = spin_from(log, at)
+
+    // This comes first, since dropping part of a spin as spikes would leave the rest as a swing.
+    if spin is some((first, after)) and first == at {
+      resume = after
+      continue
+    }
+
     if kept.last() is some(trusted) and is_spike(trusted, sample, log[at + 1..]) { continue }
     kept.push(sample)
+    if spin is some((_, after)) { resume = after }
   }
 
   kept

@@ -88,6 +88,17 @@ test "passing north is no turn, however the logger averages it and wherever the 
   expect turns.find(remove(log)).is_empty()
 }
 
+test "the tail of a spin is dropped after a gap" {
+  var boat = Boat { heading: 1.0, hertz: 20 }
+  boat.sail(10)
+  boat.heading = 359.0
+  boat.sail(10)
+  var log = averaged(boat.log, 74)
+  for at in 149..log.size { log[at].time += 10s }
+
+  expect turns.find(remove(log)).is_empty()
+}
+
 test "a tack through north is still one tack if the logger averages it" (hertz: Hertz) {
   side = each(1.0, -1.0)
   var boat = Boat { heading: -side * 44.5, hertz }
@@ -104,6 +115,12 @@ test "a slow log keeps a luff that only one sample saw, and headings between gap
   }
 }
 
+test "a spike beside the first or the last row doesn't take that row with it" {
+  kept = remove(slow_log([100.0, 0.0, 100.0, 100.0, 0.0, 100.0], 1s))
+
+  expect kept.map(sample => sample.heading / degree) == [100, 100, 100, 100]
+}
+
 test "a foiler's tack is kept" {
   var boat = Boat {}
   boat.sail(10)
@@ -112,4 +129,13 @@ test "a foiler's tack is kept" {
   boat.sail(10)
 
   expect remove(boat.log) == boat.log
+}
+
+test "two quick penalty circles are kept, even from north to north" (seed: Int) {
+  var boat = Boat { heading: each(0.0, 315.0), hertz: each(1, 10) }
+  boat.sail(10)
+  boat.sail(22, turn: each(720.0, -720.0))
+  boat.sail(10)
+
+  expect remove(boat.log_at_sea(seed)) == boat.log_at_sea(seed)
 }

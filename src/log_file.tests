@@ -20,6 +20,11 @@ test "columns are found by either name, in any case and order" {
     == parse(header + "1,315,7,10,12\n")
 }
 
+test "columns that aren't used may share a name" {
+  expect parse("time,hdg,Status,bsp,Status,twd,tws\n1,315,A,7,A,10,12\n")
+    == parse(header + "1,315,7,10,12\n")
+}
+
 test "the wind's angle, positive to starboard, stands in for its direction" {
   log = parse("time,hdg,bsp,twa,tws\n0,325,7,45,12\n1,55,7,-45,12\n2,55,7,315,12\n").samples
   expect log.map(sample => sample.wind_direction / degree) == [10, 10, 10]

@@ -24,6 +24,7 @@
 
 ## Other rules
 Reading
+- A log is refused if the name of a column that's used appears twice, in any case.
 - A row with a blank or NaN reading, or the same time as the row before, is left out and counted.
 - So is a heading that leaps over 25°, and is more than halfway back within 2 seconds. In a slower log it has until the next sample, if the samples on either side of it are on opposite sides of north. A leap is from the last heading that was kept, even over a gap.
 - So are the headings within a spin of 270° at over 40° a second, from within 45° of north and back to it. Where a gap or either end of the log cuts a spin off, 15° of it is enough.

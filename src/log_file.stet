@@ -16,6 +16,7 @@ pub table Column | abbreviation: Str | holds: Str {
 
 pub type Problem =
   | missing_column(Column)
+  | repeated_column(Column)
   | bad_cell(line: Int, column: Column)
   | time_goes_back(line: Int)
 
@@ -23,6 +24,7 @@ pub Problem is Shown {
   fn text(self) -> Text {
     match self {
       :missing_column(column) => "the header has no column {column.name} or {column.abbreviation}"
+      :repeated_column(column) => "the header has more than one column for {column.name}"
       :bad_cell(line, column) => "line {line}: {column.name} should be {column.holds}"
       :time_goes_back(line) => "line {line}: the time goes backward"
     }
@@ -41,9 +43,11 @@ type Field { column: Column, position: Size }
 type Layout { time: Field, heading: Field, speed: Field, wind: Field, wind_speed: Field }
 
 fn Column.find(self, header: [Text]) -> Field? {
-  position =
+  found =
     header.find_where(name => name == @name) else header.find_where(name => name == @abbreviation)
-  Field { column: self, position: try position }
+  position = try found
+  if header[position + 1..].has(header[position]) { fail Problem.repeated_column(self) }
+  Field { column: self, position }
 }
 
 fn Column.required(self, header: [Text]) -> Field {
@@ -111,9 +115,15 @@ fn Layout.sample(self, reader: csv.Reader) -> Sample? {
 pub fn parse(text: Str) -> Contents {
   claim if succeeds { samples.is_in_time_order(result.samples) }
 
-  var reader = csv.named_reader(text, ','), contents = Contents {}
-  layout = Layout(reader.names.map(name => name.trim().lower_ascii()))
+  var reader = csv.reader(text, ','), contents = Contents {}
+  if not reader.next() { fail Problem.missing_column(:time) }
+  header = reader.row.map(name => name.trim().lower_ascii())
+  layout = Layout(header)
   while reader.next() {
+    if reader.row.size != header.size {
+      fail csv.ParseError { line: reader.line, kind: :wrong_cell_count }
+    }
+
     sample = layout.sample(reader) else {
       contents.incomplete_rows += 1
       continue

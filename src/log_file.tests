@@ -44,6 +44,9 @@ test "rows that lack a reading or repeat a time are left out and counted" {
 test "a log that can't be trusted is refused" {
   expect parse("") fails Problem.missing_column(:time)
   expect parse("time,hdg,bsp,tws\n") fails Problem.missing_column(:wind_direction)
+  expect parse("time,hdg,bsp,twd,tws,{each("hdg", "HDG")}\n") fails Problem.repeated_column(
+    :heading
+  )
   expect parse(header + "noon,0,7,0,9\n") fails Problem.bad_cell(2, :time)
   expect parse(header + "1e300,0,7,0,9\n") fails Problem.bad_cell(2, :time)
   expect parse(header + "0,361,7,0,9\n") fails Problem.bad_cell(2, :heading)

@@ -146,7 +146,8 @@ fn Attempt.end(self, log: [Sample], first_swing: Swing) -> Size {
 
     // The helm or the wind may take the boat out of mid-turn with no swing. That finishes a tack,
     // but a boat on a run needn't have been gybing at all.
-    if @kind.first_clear(log, end, min(limit, next?.start else limit)) is some(clear) {
+    last = if next is some(swing) { samples.reach_back(log, swing.start, wind_span) } else { limit }
+    if @kind.first_clear(log, end, min(limit, last)) is some(clear) {
       return if @kind is :tack { clear } else { end }
     }
 
@@ -157,6 +158,8 @@ fn Attempt.end(self, log: [Sample], first_swing: Swing) -> Size {
     prove every plain: PlainTurn {
       if plain.is_in(log) and end < plain.start { whole.end < plain.start }
     } by {
+      search_meets_it(log, plain, end)
+      prove swing.start < plain.first
       earlier_swing_ends_first(log, plain, whole)
     }
 

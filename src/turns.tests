@@ -135,6 +135,16 @@ test "a gybe that turns back is aborted" {
   expect_turns(140.0, [(5, -40.0, 0.0), (5, 40.0, 0.0)], "aborted gybe")
 }
 
+test "a gybe that eases back before it swings back is aborted" {
+  var boat = Boat { heading: 140.0 }
+  boat.sail(40)
+  boat.sail(5, turn: 34.0)
+  boat.sail(6, turn: -5.0)
+  boat.maneuver(-29.0)
+
+  expect names(boat.log) == "aborted gybe"
+}
+
 test "a tack that hangs head to wind is one turn" {
   (pause, expected) = each((30, "completed tack"), (90, "stalled tack"))
   expect_turns(45.0, [(5, 45.0, 0.0), (pause, 0.0, 0.0), (5, 45.0, 0.0)], expected)

@@ -5,7 +5,16 @@
   NMEA sentences and apparent wind aren't read.
 - **Do the thresholds suit the boat?** The spec gives none, and there was no real log to try. They
   were chosen on a simulated keelboat. Running almost square in big waves is the doubtful case: a
-  gybe through less than about 25° may be missed, and a yaw of that size may pass for one.
+  gybe through less than about 25° may be missed, and so may one that crosses at under 1° a second or
+  waits square for over a minute. Yawing 10° each way at 172° lists most waves as aborted gybes. A
+  larger least swing would stop that, and miss more narrow gybes.
+- **Which wind should a loss be measured along?** It's midway between the 20 seconds before the maneuver
+  and the 20 after. That cancels a shift in the turn, but counts one that comes just after the recovery:
+  20° then makes a 15.8 m tack show 32.1 m or -0.9 m. The alternative is to give no figure when the two
+  winds differ by much, which would also leave out tacks on a header.
+- **Where should a tack go if the log breaks off in the middle of it?** It's listed as stalled, among the
+  aborted turns and with no figure, though it may have been a good one. It could go with the other turns
+  that have no figure.
 - **Does "regained speed" mean boat speed?** It's taken to, and not progress along the wind. So a boat
   that sails low to build speed isn't charged for staying low once the speed is back.
 - **Does the logger average headings across north,** writing 180° for 359° and 1°? One crossing is
@@ -44,7 +53,7 @@ Measuring
 - A span such as 20 or 90 seconds runs on to the first sample that's at least that far away.
 - In steady sailing the heading stays within 10° of its mean, and the wind within 20°. The speed is at least 1 knot and three quarters of its peak, and its two halves' means are within 5%.
 - Holding 95% of the speed means having it at both ends of the 5 seconds, and on average. A dip that only starts after that isn't charged to the turn.
-- Progress is measured along the direction midway between the wind before the maneuver and after it, so that a shift isn't credited to the crew. Gusts, leeway and current aren't allowed for.
+- Progress is measured along the direction midway between the wind before the maneuver and after it, so that a shift during the turn isn't credited to the crew. Gusts, leeway and current aren't allowed for.
 - A turn is back to back if it starts within 25 seconds of the end of the last maneuver, even with a gap between them, or if the next turn cuts off its recovery. It gets no figure. A recovery is cut off if the speed isn't regained, and the next turn starts within 5 seconds of its end. A turn that had fully recovered is still ranked.
 - The entry starts at the last sample that's 5 seconds or more before the swing. If that's within 20 seconds of the last maneuver, the turn is back to back too.
 - An aborted turn gets a figure on the same terms as any other. If it's also back to back, it's listed as aborted.

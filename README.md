@@ -71,7 +71,8 @@ kind, with its ends less than 15 seconds out. A turn is plain if all this is tru
 - The wind stays within 10° of one direction, from which those angles are measured.
 
 **Maneuvers** (src/maneuver_rules.stet)
-- No sample belongs to two maneuvers, and each maneuver's phases are in order.
+- No sample belongs to two maneuvers, though one may end at the moment that the next begins. Each
+  maneuver's phases are in order.
 - There's no gap in a maneuver, in the sailing that it's compared with, or in the wind that's averaged for it.
 - The entry reaches back 5 seconds, unless a gap, the log's start or the last maneuver is nearer. A
   recovery that regains its speed ends as soon as it has.
@@ -95,10 +96,13 @@ kind, with its ends less than 15 seconds out. A turn is plain if all this is tru
   above one in that band that lost less.
 
 ## What's only tested
-- Reading the log's values, dropping compass spikes, and printing the list, with its medians and other columns.
+- Reading the log's values, and printing the list, with its medians and other columns.
+- Dropping compass spikes and headings averaged across north. The proofs take any heading that's kept as true.
 - The mean of a run of headings or wind directions, which the proofs take as given.
 - That turns which aren't plain are found, such as aborted ones or those in quick succession, and where
   their turning begins and ends.
+- That a turn with a pause in it is found only once.
+- That a recovery outlasts the dip in speed.
 - Where a failed recovery ends, and which reason is shown for it.
 - That the meters agree with hand calculation and with a ghost boat's dead reckoning, and that a crew
   that loses more speed never shows a smaller loss.

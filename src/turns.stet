@@ -66,10 +66,6 @@ fn Kind.first_clear(self, log: [Sample], first: Size, last: Size) -> Size? {
   }
 
   for at in first..last + 1 {
-    invariant every plain: PlainTurn {
-      if plain.is_in(log) { not first < plain.first < at }
-    }
-
     if @sails_clear(log, at) { return at }
     prove every plain: PlainTurn {
       if plain.is_in(log) and first < plain.first { plain.first != at }

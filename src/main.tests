@@ -118,3 +118,59 @@ test "a log that's damaged or missing is refused" with scenarios {
       == CommandResult { exit_code: 2, stderr: "tack-cost: \"x\": no such file or folder\n" }
   })
 }
+
+// The rows that `--csv` prints below its header.
+fn expect_rows(boat: Boat, rows: [Str]) {
+  with_tool(() => {
+    run = run_command("- --csv", input: boat.csv())
+    expect run.exit_code == 0 and run.stderr == ""
+    expect run.stdout.lines()[1..] == rows
+  })
+}
+
+test "a tack gets no figure if the wind shifts 20° just after its recovery" with scenarios {
+  var boat = Boat {}
+  boat.sail(30)
+  boat.maneuver(90.0)
+  boat.sail(1, shift: each(20.0, -20.0))
+  boat.sail(31)
+
+  expected = """
+    1 turn in 92 samples
+
+    Other turns with no loss figure
+    Turn  Time  From       Wind  Speed  Lowest  Angle  Entry  Turning  Recovery  Loss
+    tack  30    starboard  12.0   8.00    4.00    90°     5s      10s       18s     -  the wind shifted
+
+    Wind, Speed (beforehand) and Lowest are in knots. Each phase shows how long it took and what it
+    lost. A loss is meters upwind for a tack and downwind for a gybe, and a negative one is a gain.
+
+    """
+  with_tool(() => {
+    expect run_command("-", input: boat.csv()) == CommandResult { stdout: expected }
+  })
+}
+
+test "a gybe gets no figure if the wind shifts 10.1° across north" with scenarios {
+  var boat = Boat { heading: 145.0 }
+  boat.sail(30)
+  boat.sail(10, turn: 60.0, gain: -2.0, shift: -10.1)
+  boat.sail(15, gain: 2.0)
+  boat.sail(31)
+
+  expect_rows(boat, [
+    "Other turns with no loss figure,,30,gybe,completed,port,12.0,8.00,6.00,60,5,10,12,,,,,the wind shifted",
+  ])
+}
+
+test "a tack is still ranked if the wind shifts exactly 10°" with scenarios {
+  var boat = Boat { heading: 310.0, wind: 355.0 }
+  boat.sail(30)
+  boat.sail(10, turn: 100.0, gain: -4.0, shift: 10.0)
+  boat.sail(20, gain: 4.0)
+  boat.sail(31)
+
+  expect_rows(boat, [
+    "Tacks in 10 to 15 knots,1,30,tack,completed,starboard,12.0,8.00,4.00,100,5,10,18,0.0,-0.6,13.1,12.5,",
+  ])
+}

@@ -108,3 +108,19 @@ test "an unfinished recovery gets no figure" {
   boat.sail(100)
   expect verdicts(boat.log) == [:unmeasured(:not_regained)]
 }
+
+type Tenths = Int where -1800 <= it <= 1800
+
+test "a turn keeps its figure just if the wind shifts by 10° or less, from any direction" (
+  wind: Bearing,
+  shift: Tenths,
+) {
+  (angle, turn) = each((-45.0, 90.0), (45.0, -90.0), (135.0, 90.0), (-135.0, -90.0))
+  var boat = one_turn(Boat { wind: F64(wind) / 1e6, heading: F64(wind) / 1e6 + angle }, turn)
+  for at in 68..boat.log.size {  // The recovery ends at 68 seconds.
+    boat.log[at].wind_direction = compass.bearing(wind + shift * degree / 10)
+  }
+
+  [verdict] = verdicts(boat.log) else panic("it's one turn")
+  expect (verdict is :measured(_)) == (shift.abs() <= 100)
+}

@@ -209,3 +209,24 @@ pub proof fn a_good_turn_is_measured(log: [Sample], width: BandWidth, index: Siz
   prove maneuver.recovery is :regained
   prove not maneuver.is_back_to_back
 }
+
+// A turn has no figure or rank if the mean winds before and after it are over 10° apart.
+pub proof fn a_wind_shift_leaves_no_figure(log: [Sample], width: BandWidth, index: Size) {
+  spec found = maneuvers.find(log)
+
+  require index < found.size
+
+  spec maneuver = found[index]
+  spec until_next = maneuvers.until(log, found.get(index + 1)?.turn)
+  spec before = maneuvers.lead_in(log, maneuver.start)
+  spec after = log[maneuver.end..=samples.reach_ahead(until_next, maneuver.end, 20s)]
+
+  require apart(samples.mean_wind_direction(before), samples.mean_wind_direction(after))
+    > 10 * degree
+
+  claim every listing in rank(log, width) {
+    if listing.maneuver == maneuver {
+      listing.verdict is :unmeasured(_) and listing.section is not :ranked(_, _, _)
+    }
+  }
+}

@@ -8,10 +8,6 @@
   gybe through less than about 25° may be missed, and so may one that crosses at under 1° a second or
   waits square for over a minute. Yawing 10° each way at 172° lists most waves as aborted gybes. A
   larger least swing would stop that, and miss more narrow gybes.
-- **Which wind should a loss be measured along?** It's midway between the 20 seconds before the maneuver
-  and the 20 after. That cancels a shift in the turn, but counts one that comes just after the recovery:
-  20° then makes a 15.8 m tack show 32.1 m or -0.9 m. The alternative is to give no figure when the two
-  winds differ by much, which would also leave out tacks on a header.
 - **Where should a tack go if the log breaks off in the middle of it?** It's listed as stalled, among the
   aborted turns and with no figure, though it may have been a good one. It could go with the other turns
   that have no figure.
@@ -30,6 +26,8 @@
 5. A loss is the progress along the wind that steady sailing would have made, less what the boat made.
 6. Every turn that's found is listed once, and an aborted or back-to-back turn is never ranked.
 7. Nothing is found or measured across a gap, which is more than 5 seconds between samples.
+8. No turn has a loss figure when the winds before and after it differ by more than 10°.
+9. A turn that meets the other terms for a figure, with those winds at most 10° apart, gets one.
 
 ## Other rules
 Reading
@@ -53,7 +51,9 @@ Measuring
 - A span such as 20 or 90 seconds runs on to the first sample that's at least that far away.
 - In steady sailing the heading stays within 10° of its mean, and the wind within 20°. The speed is at least 1 knot and three quarters of its peak, and its two halves' means are within 5%.
 - Holding 95% of the speed means having it at both ends of the 5 seconds, and on average. A dip that only starts after that isn't charged to the turn.
-- Progress is measured along the direction midway between the wind before the maneuver and after it, so that a shift during the turn isn't credited to the crew. Gusts, leeway and current aren't allowed for.
+- Progress is measured along the direction midway between the wind before the maneuver and after it, so that a small shift during the turn isn't credited to the crew. Gusts, leeway and current aren't allowed for.
+- Those winds are the means over the 20 seconds before the entry and the 20 after the recovery. The second stops short at a gap, the log's end or the next turn.
+- "The wind shifted" is only given as the reason if no other applies. A completed turn then goes with the other turns that have no figure, and an aborted or stalled one stays with the aborted turns.
 - A turn is back to back if it starts within 25 seconds of the end of the last maneuver, even with a gap between them, or if the next turn cuts off its recovery. It gets no figure. A recovery is cut off if the speed isn't regained, and the next turn starts within 5 seconds of its end. A turn that had fully recovered is still ranked.
 - The entry starts at the last sample that's 5 seconds or more before the swing. If that's within 20 seconds of the last maneuver, the turn is back to back too.
 - An aborted turn gets a figure on the same terms as any other. If it's also back to back, it's listed as aborted.

@@ -50,6 +50,10 @@ The **entry** is the 5 seconds before the heading swings, and **turning** lasts 
 **loss** is how much further upwind (downwind, for a gybe) the boat would have been by then, had it
 carried on as in the 20 steady seconds before the entry. [NOTES.md](NOTES.md) has the finer rules.
 
+A loss is measured along the direction midway between the mean winds before and after the maneuver.
+If those differ by more than 10°, the turn gets no figure, and the reason is "the wind shifted". A wind
+instrument that reads over 10° differently on each tack looks the same as a shift.
+
 ## What's proved
 These hold for any samples that the reader keeps, which are proved to be in order of time, and for
 the list that's handed to the report. A gap is more than 5 seconds between samples.
@@ -82,9 +86,11 @@ kind, with its ends less than 15 seconds out. A turn is plain if all this is tru
 **Losses** (src/loss_rules.stet)
 - A turn only has a loss figure if its entry follows 20 seconds with no gap, at 1 knot or more, in which
   headings differ by at most 20°, wind directions by 40° and speeds by a quarter.
+- No turn has a figure or a rank if the mean winds before and after it are more than 10° apart. That's only
+  given as the reason if no other applies.
 - A turn that's found does get a figure if it's clear of the one before, follows steady sailing within 70°
   of upwind (downwind, for a gybe), and regains its speed in 90 seconds, before any gap, beam reach or
-  next turn. If it was completed, it's then ranked.
+  next turn, and those winds are at most 10° apart. If it was completed, it's then ranked.
 - At the end of each phase, the loss so far is the progress that the steady sailing would have made, less
   the boat's, rounded to 0.1 m. It's measured along the mean of the winds before and after. That proves
   which floating-point formula is used, but not how accurate it is.

@@ -13,6 +13,7 @@ pub spec fn Obstacle.applies(self, log: [Sample], maneuver: Maneuver) -> Bool {
         :changed_course => maneuver.recovery is :changed_course
         :not_regained => maneuver.recovery is :not_regained
         :log_breaks_off => maneuver.recovery is :cut_short
+        :wind_shifted => apart(maneuver.wind_before, maneuver.wind_after) > 10 * degree
       }
     }
   }
@@ -43,20 +44,22 @@ spec fn shortfall(before: [Sample], run: [Sample], goal: Bearing) -> F64 {
 }
 
 // At the end of each phase, the loss so far is the shortfall, to a tenth of a meter. It's measured
-// straight upwind for a tack, and downwind for a gybe.
+// straight upwind for a tack, and downwind for a gybe, midway between the winds before and after.
 pub spec fn Loss.is_shortfall_of(self, log: [Sample], maneuver: Maneuver) -> Bool {
   if not maneuver.fits(log) { return false }
   before = lead_in(log, maneuver.start)
-  goal = maneuver.turn.kind.mark(maneuver.wind)
-  is_rounded(@entry.units, shortfall(before, log[maneuver.start..=maneuver.turn.start], goal))
-    and is_rounded(
-      @entry.units + @turning.units,
-      shortfall(before, log[maneuver.start..=maneuver.turn.end], goal),
-    )
-    and is_rounded(
-      @entry.units + @turning.units + @recovery.units,
-      shortfall(before, log[maneuver.start..=maneuver.end], goal),
-    )
+  if compass.mean([maneuver.wind_before, maneuver.wind_after]) returns midway {
+    goal = maneuver.turn.kind.mark(midway)
+    is_rounded(@entry.units, shortfall(before, log[maneuver.start..=maneuver.turn.start], goal))
+      and is_rounded(
+        @entry.units + @turning.units,
+        shortfall(before, log[maneuver.start..=maneuver.turn.end], goal),
+      )
+      and is_rounded(
+        @entry.units + @turning.units + @recovery.units,
+        shortfall(before, log[maneuver.start..=maneuver.end], goal),
+      )
+  }
 }
 
 spec fn is_rounded(tenths: Int, meters: F64) -> Bool {

@@ -13,6 +13,9 @@ const meters_per_second_in_a_knot = 1852.0 / 3600.0
 // way.
 const max_off_axis = 70 * degree
 
+// After a greater shift, a figure would say more about the weather than about the crew.
+const max_wind_shift = 10 * degree
+
 pub type Meters = Decimal(1)
 
 // What each phase lost. A gain is negative.
@@ -31,6 +34,7 @@ pub table Obstacle | text: Str {
   changed_course   | "went on to another leg"
   not_regained     | "speed not regained"
   log_breaks_off   | "the log breaks off"
+  wind_shifted     | "the wind shifted"
 }
 
 pub type Verdict = measured(Loss) | unmeasured(Obstacle)
@@ -62,7 +66,7 @@ fn loss(log: [Sample], maneuver: Maneuver, before: [Sample]) -> Loss {
   }
 
   kind = maneuver.turn.kind
-  wind = maneuver.wind
+  wind = maneuver.wind()
   pace = progress(before, kind, wind) / samples.duration(before).float_seconds()
 
   // Rounding the running total makes the phases add up to it exactly.
@@ -90,6 +94,11 @@ pub fn measure(log: [Sample], maneuver: Maneuver) -> Verdict {
     :unmeasured(obstacle) => obstacle.applies(log, maneuver)
   }
 
+  // A shift is only given as the reason if there's no other.
+  claim if result is :unmeasured(:wind_shifted) {
+    every other: Obstacle { other is :wind_shifted or not other.applies(log, maneuver) }
+  }
+
   if maneuver.is_back_to_back { return :unmeasured(:back_to_back) }
   before = lead_in(log, maneuver.start)
   if not steady.is_steady(before) { return :unmeasured(:unsteady) }
@@ -98,7 +107,9 @@ pub fn measure(log: [Sample], maneuver: Maneuver) -> Verdict {
   off_axis = maneuver.turn.kind.off_axis(samples.mean_heading(before), wind)
   if off_axis.abs() > max_off_axis { return :unmeasured(:reaching) }
 
+  shift = compass.rotation(maneuver.wind_before, maneuver.wind_after)
   match maneuver.recovery {
+    :regained if shift.abs() > max_wind_shift => :unmeasured(:wind_shifted)
     :regained => :measured(loss(log, maneuver, before))
     :not_regained => :unmeasured(:not_regained)
     :changed_course => :unmeasured(:changed_course)

@@ -124,3 +124,20 @@ test "a turn keeps its figure just if the wind shifts by 10° or less, from any 
   [verdict] = verdicts(boat.log) else panic("it's one turn")
   expect (verdict is :measured(_)) == (shift.abs() <= 100)
 }
+
+test "any other reason for having no figure is given before a wind shift" {
+  (heading, turn, dip, lead_in_seconds, seconds, reason) = each(
+    (315.0, 90.0, 0.0, 40, 100, Obstacle.wind_shifted),
+    (315.0, 90.0, 0.0, 20, 100, Obstacle.unsteady),
+    (280.0, 125.0, 0.0, 40, 100, Obstacle.reaching),
+    (315.0, 180.0, 0.0, 40, 100, Obstacle.changed_course),
+    (315.0, 90.0, 4.0, 40, 100, Obstacle.not_regained),
+    (315.0, 90.0, 4.0, 40, 10, Obstacle.log_breaks_off),
+  )
+  var boat = Boat { heading }
+  boat.sail(lead_in_seconds)
+  boat.sail(10, turn, gain: -dip, shift: 15.0)
+  boat.sail(seconds)
+
+  expect verdicts(boat.log) == [:unmeasured(reason)]
+}

@@ -174,3 +174,16 @@ test "a tack is still ranked if the wind shifts exactly 10°" with scenarios {
     "Tacks in 10 to 15 knots,1,30,tack,completed,starboard,12.0,8.00,4.00,100,5,10,18,0.0,-0.6,13.1,12.5,",
   ])
 }
+
+test "an aborted or stalled tack stays with the aborted turns if the wind shifts" with scenarios {
+  (back, outcome, seconds) = each((-45.0, "aborted", 10), (0.0, "stalled", 5))
+  var boat = Boat {}
+  boat.sail(30)
+  boat.sail(5, turn: 45.0, shift: 12.0)
+  boat.sail(5, turn: back)
+  boat.sail(90)
+
+  expect_rows(boat, [
+    "Aborted turns,,30,tack,{outcome},starboard,12.0,8.00,8.00,45,5,{seconds},0,,,,,the wind shifted",
+  ])
+}

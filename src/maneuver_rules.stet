@@ -67,14 +67,14 @@ pub spec fn Maneuver.has_right_phases(self, log: [Sample], last_end: Int, next: 
     }
 }
 
-// Its wind is the mean of two others: that in the 20 seconds before it, and that in the 20 after.
-pub spec fn Maneuver.has_midway_wind(self, log: [Sample], next: Turn?) -> Bool {
+// Its winds are the mean of the 20 seconds before it, and that of the 20 after.
+pub spec fn Maneuver.has_mean_winds(self, log: [Sample], next: Turn?) -> Bool {
   if not @fits(log) or (next is some(later) and not @end <= later.start < log.size) { return false }
   if samples.mean_wind_direction(lead_in(log, @start)) returns before {
     if samples.mean_wind_direction(
       log[@end..=reach_ahead(until(log, next), @end, 20s)]
     ) returns after {
-      if compass.mean([before, after]) returns midway { @wind == midway }
+      @wind_before == before and @wind_after == after
     }
   }
 }

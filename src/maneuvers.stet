@@ -26,8 +26,14 @@ pub data Maneuver {
   end: Size,
   recovery: Recovery,
   is_back_to_back: Bool,
-  wind: Bearing,
+  wind_before: Bearing,
+  wind_after: Bearing,
 }
+
+// The direction to measure a maneuver along. Wind instruments can't be trusted during one. Giving
+// both sides equal weight cancels a small shift, or a vane that reads differently on each tack,
+// where each degree would otherwise be worth a meter or so.
+pub fn Maneuver.wind(self) -> Bearing { compass.mean([@wind_before, @wind_after]) }
 
 pub spec fn Maneuver.has_sample(self, at: Int) -> Bool { @start <= at < @end }
 
@@ -99,13 +105,6 @@ fn recover(log: [Sample], turn: Turn, before: [Sample]) -> (Size, Recovery) {
   )
 }
 
-// The direction to measure a maneuver along. Wind instruments can't be trusted during one. Giving
-// both sides equal weight cancels a shift, or a vane that reads differently on each tack, where
-// each degree would otherwise be worth a meter or so.
-fn wind_between(before: [Sample], after: [Sample]) -> Bearing {
-  compass.mean([samples.mean_wind_direction(before), samples.mean_wind_direction(after)])
-}
-
 // The log as far as the start of the next turn, if there is one.
 pub fn until(log: [Sample], next: Turn?) -> [Sample] {
   claim result.is_prefix_of(log) and result.size - 1 == (next?.start else (log.size - 1))
@@ -122,7 +121,7 @@ fn divide(log: [Sample], turn: Turn, last_end: Size, next: Turn?) -> Maneuver {
   claim if next is some(later) { result.end <= later.start }
   claim has_no_gap(log, result.start, turn.start) and has_no_gap(log, turn.end, result.end)
   claim if samples.is_in_time_order(log) { result.has_right_phases(log, last_end, next) }
-  claim result.has_midway_wind(log, next)
+  claim result.has_mean_winds(log, next)
   claim result.is_back_to_back
     == ((last_end > 0 and result.closely_follows(log, last_end)) or result.is_cut_off(log, next))
 
@@ -130,13 +129,21 @@ fn divide(log: [Sample], turn: Turn, last_end: Size, next: Turn?) -> Maneuver {
   until_next = until(log, next)
   before = lead_in(log, start)
   (end, recovery) = recover(until_next, turn, before)
-  wind = wind_between(before, log[end..=reach_ahead(until_next, end, steady.span)])
+  after = log[end..=reach_ahead(until_next, end, steady.span)]
   crowds_last = last_end > 0
     and min(log[start].time, log[turn.start].time - entry_span) - log[last_end].time < steady.span
   crowds_next = recovery is not :regained
     and next is some(later)
     and later.start <= reach_ahead(log, end, hold_span)
-  Maneuver { turn, start, end, recovery, is_back_to_back: crowds_last or crowds_next, wind }
+  Maneuver {
+    turn,
+    start,
+    end,
+    recovery,
+    is_back_to_back: crowds_last or crowds_next,
+    wind_before: samples.mean_wind_direction(before),
+    wind_after: samples.mean_wind_direction(after),
+  }
 }
 
 pub fn find(log: [Sample]) -> List<Maneuver> {
@@ -153,7 +160,7 @@ pub fn find(log: [Sample]) -> List<Maneuver> {
     }
   }
 
-  // Each begins and ends where it should, and is measured along the right wind.
+  // Each begins and ends where it should, and has the right winds on either side of it.
   claim every index, maneuver in result {
     last_end = if index > 0 { result[index - 1].end } else { 0 }
     if samples.is_in_time_order(log) {
@@ -162,7 +169,7 @@ pub fn find(log: [Sample]) -> List<Maneuver> {
   }
 
   claim every index, maneuver in result {
-    maneuver.has_midway_wind(log, result.get(index + 1)?.turn)
+    maneuver.has_mean_winds(log, result.get(index + 1)?.turn)
   }
 
   // A maneuver is back to back just when it's too close to the one before it or the one after.
@@ -206,7 +213,7 @@ pub fn find(log: [Sample]) -> List<Maneuver> {
       }
     }
 
-    invariant every at in 0..index { maneuvers[at].has_midway_wind(log, found.get(at + 1)) }
+    invariant every at in 0..index { maneuvers[at].has_mean_winds(log, found.get(at + 1)) }
 
     // A recovery never runs into the next turn.
     invariant if 0 < index < found.size { maneuvers[index - 1].end <= found[index].start }

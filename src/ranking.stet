@@ -174,7 +174,8 @@ pub fn rank(log: [Sample], width: BandWidth) -> List<Listing> {
 }
 
 // A turn has a figure if it's clear of the one before, follows steady sailing upwind or downwind,
-// and has its speed back `at` some sample. If it was completed, it's ranked.
+// has its speed back `at` some sample, and the wind has shifted by 10° at most. If it was
+// completed, it's ranked.
 pub proof fn a_good_turn_is_measured(log: [Sample], width: BandWidth, index: Size, at: Size) {
   require samples.is_in_time_order(log)
 
@@ -187,11 +188,13 @@ pub proof fn a_good_turn_is_measured(log: [Sample], width: BandWidth, index: Siz
   spec heading = samples.mean_heading(before)
   spec wind = samples.mean_wind_direction(before)
   spec until_next = maneuvers.until(log, found.get(index + 1)?.turn)
+  spec after = log[maneuver.end..=samples.reach_ahead(until_next, maneuver.end, 20s)]
 
   require index == 0 or not maneuver.closely_follows(log, found[index - 1].end)
   require steady.is_steady_about(before, heading, wind)
   require apart(heading, maneuver.turn.kind.mark(wind)) <= 70 * degree
   require maneuvers.recovers_at(until_next, maneuver.turn, at, samples.mean_speed(before), wind)
+  require apart(wind, samples.mean_wind_direction(after)) <= 10 * degree
 
   claim if rank(log, width) returns listings {
     any listing in listings {

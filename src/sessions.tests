@@ -104,7 +104,7 @@ test "a loss is the lead of a ghost boat that sailed on" (steps: List<Step>, see
       (log[maneuver.end].time - began).float_seconds() / (began - log[first].time).float_seconds()
     east = start.0 + (start.0 - earlier.0) * scale - end.0
     north = start.1 + (start.1 - earlier.1) * scale - end.1
-    wind = (F64(maneuver.wind) / 1e6).to_radians()
+    wind = (F64(maneuver.wind()) / 1e6).to_radians()
     upwind = east * wind.sin() + north * wind.cos()
     lead = if maneuver.turn.kind is :tack { upwind } else { -upwind }
     expect (F64(loss.total()) - lead).abs() < 0.06

@@ -2,6 +2,7 @@
 import csv
 import time
 import ./compass { Bearing }
+import ./jumps
 import ./samples { Knots, Sample, Speed }
 import ./spikes
 
@@ -114,6 +115,7 @@ fn Layout.sample(self, reader: csv.Reader) -> Sample? {
 
 pub fn parse(text: Str) -> Contents {
   claim if succeeds { samples.is_in_time_order(result.samples) }
+  claim if succeeds { jumps.has_no_burst(result.samples) }
 
   var reader = csv.reader(text, ','), contents = Contents {}
   if not reader.next() { fail Problem.missing_column(:time) }

@@ -1,6 +1,7 @@
 import cli
 import io
 import system
+import ./jumps
 import ./log_file { Contents }
 import ./ranking
 import ./report
@@ -40,6 +41,9 @@ fn stop(exit_code: u8, message: Str) -> u8 {
 fn main() -> u8 {
   // Some of the claims about the analysis rely on this.
   claim before ranking.rank(analyzed, _) { samples.is_in_time_order(analyzed) }
+
+  // No list is made from headings that jump three times in 300 seconds.
+  claim before ranking.rank(analyzed, _) { jumps.has_no_burst(analyzed) }
 
   // Each report is given the list just as it was ranked.
   claim before report.text(shown, listed) {

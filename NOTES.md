@@ -13,10 +13,6 @@
   that have no figure.
 - **Does "regained speed" mean boat speed?** It's taken to, and not progress along the wind. So a boat
   that sails low to build speed isn't charged for staying low once the speed is back.
-- **Does the logger average headings across north,** writing 180° for 359° and 1°? One crossing is
-  dropped, if it's averaged over 8 seconds or less. But holding a course due north gives such a logger
-  a stream of false headings, which may be listed as turns. So may a compass that drops out to 0 for
-  over 2 seconds. The alternative is to refuse such a log.
 
 ## Rules that must always hold
 1. A wind shift without a change of heading never counts as a turn.
@@ -35,6 +31,8 @@ Reading
 - A row with a blank or NaN reading, or the same time as the row before, is left out and counted.
 - So is a heading that leaps over 25°, and is more than halfway back within 2 seconds. In a slower log it has until the next sample, if the samples on either side of it are on opposite sides of north. A leap is from the last heading that was kept, even over a gap.
 - So are the headings within a spin of 270° at over 40° a second, from within 45° of north and back to it. Where a gap or either end of the log cuts a spin off, 15° of it is enough.
+- Among the samples that remain, a jump is two neighbors, with no gap between them, whose headings are over 120° apart the short way round. Its time is the later sample's.
+- A log is refused if three jumps come within 300 seconds, first to third and 300 included, even with a gap between one jump and the next. The message gives the time of the first jump of the earliest three, as the log wrote it.
 - Any other bad row, or a time that goes backward, stops the run. Speeds are 0 to 200 knots, and angles -180° to 360°.
 
 Finding turns

@@ -44,6 +44,11 @@ It's CSV with a header. Columns may be in any order and case, and others are ign
 
 `wind_angle` or `twa`, positive with the wind to starboard, may stand in for `wind_direction`.
 
+A logger that takes plain means writes 180° for 359° and 1°. Brief spikes like that are left out. If
+the remaining headings still jump by over 120° three times within 300 seconds, the log is refused as
+damaged, with the time of the first of those jumps. A few false headings can still get through, and
+may be listed as turns.
+
 ## How a turn is measured
 The **entry** is the 5 seconds before the heading swings, and **turning** lasts while it does.
 **Recovery** lasts until the boat is back to 95% of its speed, and holds that for 5 seconds. The
@@ -57,6 +62,10 @@ instrument that reads over 10° differently on each tack looks the same as a shi
 ## What's proved
 These hold for any samples that the reader keeps, which are proved to be in order of time, and for
 the list that's handed to the report. A gap is more than 5 seconds between samples.
+
+**False headings** (src/jumps.stet)
+- No list is made if the samples that are kept have three jumps within 300 seconds. A log is only refused
+  for its jumps if it has such a three, and the time that's blamed is that of the earliest three's first.
 
 **What counts as a turn** (src/turn_rules.stet). Here the wind is its mean over 10 seconds.
 - In every turn the heading swings by 15°, plus 1° for each second of the swing. So whatever the wind

@@ -20,6 +20,7 @@ pub type Problem =
   | repeated_column(Column)
   | bad_cell(line: Int, column: Column)
   | time_goes_back(line: Int)
+  | false_headings(stamp: Text)
 
 pub Problem is Shown {
   fn text(self) -> Text {
@@ -28,6 +29,8 @@ pub Problem is Shown {
       :repeated_column(column) => "the header has more than one column for {column.name}"
       :bad_cell(line, column) => "line {line}: {column.name} should be {column.holds}"
       :time_goes_back(line) => "line {line}: the time goes backward"
+      :false_headings(stamp) => "the heading keeps jumping, starting at time {stamp}: "
+        + "the logger may be averaging headings across north"
     }
   }
 }
@@ -117,6 +120,13 @@ pub fn parse(text: Str) -> Contents {
   claim if succeeds { samples.is_in_time_order(result.samples) }
   claim if succeeds { jumps.has_no_burst(result.samples) }
 
+  // Only a burst among the samples that are kept is blamed, and the earliest is the one named.
+  claim if fails Problem.false_headings(stamp) {
+    last spikes.remove(_) returned cleaned and any at in 0..cleaned.size {
+      jumps.starts_first_burst(cleaned, at) and cleaned[at].stamp == stamp
+    }
+  }
+
   var reader = csv.reader(text, ','), contents = Contents {}
   if not reader.next() { fail Problem.missing_column(:time) }
   header = reader.row.map(name => name.trim().lower_ascii())
@@ -141,6 +151,7 @@ pub fn parse(text: Str) -> Contents {
   }
 
   kept = spikes.remove(contents.samples)
+  if jumps.first_burst(kept) is some(at) { fail Problem.false_headings(kept[at].stamp) }
   contents.compass_spikes = contents.samples.size - kept.size
   contents.samples = kept
   contents

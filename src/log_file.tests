@@ -56,3 +56,13 @@ test "a log that can't be trusted is refused" {
   expect parse(header + "1,0,7,0,9\n0,0,7,0,9\n") fails Problem.time_goes_back(3)
   expect parse(header + "0,0,7\n") fails csv.ParseError { line: 2, kind: :wrong_cell_count }
 }
+
+test "jumps are counted among the rows that are kept, and timed as the log wrote it" {
+  var text: Text = header
+  for second in 0..40 {
+    heading = if second % 10 == 9 { "" } else if second / 10 % 2 == 0 { "2" } else { "150" }
+    text += "2027-01-07T13:05:{second.zero_pad(2)}+13:00,{heading},7,0,9\n"
+  }
+
+  expect parse(text) fails Problem.false_headings("2027-01-07T13:05:10+13:00")
+}

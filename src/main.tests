@@ -201,8 +201,11 @@ test "a log of headings averaged across north is refused" with scenarios {
   for at, heading in averaged_headings { input += "{at * 2},{heading},6,42,12\n" }
 
   with_tool(() => {
-    run = run_command(each("-", "- --csv"), input: input)
-    expect run.stdout == "" and run.exit_code == 1 and run.stderr.contains("north")
+    expect run_command(each("-", "- --csv"), input: input) == CommandResult {
+      exit_code: 1,
+      stderr: "tack-cost: the heading keeps jumping, starting at time 62: "
+        + "the logger may be averaging headings across north\n",
+    }
   })
 }
 

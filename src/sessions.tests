@@ -1,11 +1,13 @@
 // Tries the whole analysis on generated sessions, most of which no sane crew would sail.
 import ./boat { Boat, track }
 import ./compass { degree }
+import ./jumps
 import ./log_file
 import ./maneuvers
 import ./ranking
 import ./report
 import ./samples { Sample }
+import ./spikes
 
 type Seconds = Int where 1 <= it <= 40
 type Degrees = Int where -200 <= it <= 200
@@ -43,9 +45,29 @@ fn sail(steps: [Step]) -> Boat {
   boat
 }
 
-test "any session is reported, with a row for each turn" (steps: List<Step>) {
-  log = log_file.parse(sail(steps).csv()).samples
+// The samples of a log that's rightly refused are reported too, since they're the wildest.
+fn expect_reported(steps: [Step]) {
+  boat = sail(steps)
+  log = log_file.parse(boat.csv()).samples catch log_file.Problem.false_headings(_) {
+    kept = spikes.remove(boat.log)
+    expect jumps.first_burst(kept) is not none
+    kept
+  }
+
   expect report.text(log, ranking.rank(log, 5)).count("°") == maneuvers.find(log).size
+}
+
+test "any session is reported, with a row for each turn, or refused for its jumps" (
+  steps: List<Step>,
+) {
+  expect_reported(steps)
+}
+
+test "a session that swerves 121° in a second three times is refused" {
+  steps: List<Step> = [:steer(1, 121), :cross_wind, :steer(1, -121), :steer(1, -121), :cross_wind]
+
+  expect log_file.parse(sail(steps).csv()) fails log_file.Problem.false_headings("1")
+  expect_reported(steps)
 }
 
 test "it makes no difference where north is" (steps: List<Step>, offset: Degrees) {

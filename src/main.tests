@@ -223,3 +223,45 @@ test "a log is still read if its false headings can all be left out" with scenar
     }
   })
 }
+
+test "yawing 10° each way on a run is no turn" with scenarios {
+  var boat = Boat {}
+  for at in 0..80 {
+    boat.heading = [172.0, 179.0, 182.0, 179.0, 172.0, 165.0, 162.0, 165.0][at % 8]
+    boat.sail(1)
+  }
+
+  with_tool(() => {
+    expect run_command("-", input: boat.csv())
+      == CommandResult { stdout: "0 turns in 80 samples\n" }
+  })
+}
+
+test "an aborted gybe is listed at 25°, but not at 24°" with scenarios {
+  var boat = Boat { heading: 150.0 }
+  boat.sail(30)
+  boat.sail(4, turn: 24.0)
+  boat.sail(4, turn: -24.0)
+  boat.sail(40)
+  boat.sail(4, turn: 25.0, gain: -1.0)
+  boat.sail(4, turn: -25.0)
+  boat.sail(10, gain: 1.0)
+  boat.sail(31)
+
+  expect_rows(boat, [
+    "Aborted turns,,78,gybe,aborted,port,12.0,8.00,7.00,25,5,8,6,0.0,0.3,1.9,2.2,",
+  ])
+}
+
+test "a gybe just after some waves keeps its rank" with scenarios {
+  var boat = Boat { heading: 163.0 }
+  for at in 0..32 { boat.sail(1, turn: [9.0, -9.0, -9.0, 9.0][at % 4]) }
+  boat.sail(8)
+  boat.sail(8, turn: 37.0, gain: -2.0)
+  boat.sail(10, gain: 2.0)
+  boat.sail(31)
+
+  expect_rows(boat, [
+    "Gybes in 10 to 15 knots,1,40,gybe,completed,port,12.0,8.00,6.00,37,5,8,8,-0.1,3.0,4.9,7.8,",
+  ])
+}

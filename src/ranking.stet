@@ -160,6 +160,9 @@ pub fn rank(log: [Sample], width: BandWidth) -> List<Listing> {
     }
   }
 
+  // No aborted gybe is listed with an angle under 25°.
+  claim every listing in result { not listing.maneuver.turn.is_only_a_yaw(log) }
+
   // There's no gap in a maneuver, or in the sailing before it that it's compared with.
   claim every listing in result {
     maneuver = listing.maneuver

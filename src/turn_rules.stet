@@ -31,6 +31,13 @@ pub spec fn Turn.ends_as_named(self, log: [Sample], before: Bearing, after: Bear
   }
 }
 
+// An aborted gybe whose heading never gets 25° from where it began.
+pub spec fn Turn.is_only_a_yaw(self, log: [Sample]) -> Bool {
+  (@kind, @outcome) is (:gybe, :aborted)
+    and @start <= @end < log.size
+    and every at in @start..=@end { apart(log[@start].heading, log[at].heading) < 25 * degree }
+}
+
 // No two headings from `first` to `last` are as much as 15° apart.
 pub spec fn holds_heading(log: [Sample], first: Int, last: Int) -> Bool {
   0 <= first <= last < log.size and every a in first..=last {

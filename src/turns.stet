@@ -258,6 +258,9 @@ pub fn find(log: [Sample]) -> List<Turn> {
       }
   }
 
+  // A yaw on a run is no turn, so it can't take samples from another or make that back to back.
+  claim every turn in result { not turn.is_only_a_yaw(log) }
+
   // No plain tack or gybe is missed, wherever it is in the log.
   claim every plain: PlainTurn {
     if plain.is_in(log) {

@@ -145,6 +145,29 @@ test "a gybe that eases back before it swings back is aborted" {
   expect names(boat.log) == "aborted gybe"
 }
 
+type Tenths = Int where 180 <= it <= 320
+
+test "an aborted gybe is a turn from 25° up, and an aborted tack below that too" (
+  tenths: Tenths,
+  kind: Kind,
+  direction: Direction,
+  wind: Bearing,
+) {
+  // The swing stops 5° short of the wind.
+  (side, angle) = (F64(direction.sign), F64(tenths) / 10.0)
+  var boat = Boat {
+    wind: F64(wind) / 1e6,
+    heading: F64(wind + kind.axis) / 1e6 - side * (angle + 5.0),
+  }
+
+  boat.sail(40)
+  boat.sail(2, turn: side * angle)
+  boat.sail(2, turn: -side * angle)
+  boat.sail(40)
+
+  expect names(boat.log) == if kind is :gybe and tenths < 250 { "" } else { "aborted {kind.name}" }
+}
+
 test "a tack that hangs head to wind is one turn" {
   (pause, expected) = each((30, "completed tack"), (90, "stalled tack"))
   expect_turns(45.0, [(5, 45.0, 0.0), (pause, 0.0, 0.0), (5, 45.0, 0.0)], expected)

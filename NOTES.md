@@ -6,8 +6,7 @@
 - **Do the thresholds suit the boat?** The spec gives none, and there was no real log to try. They
   were chosen on a simulated keelboat. Running almost square in big waves is the doubtful case: a
   gybe through less than about 25° may be missed, and so may one that crosses at under 1° a second or
-  waits square for over a minute. Yawing 10° each way at 172° lists most waves as aborted gybes. A
-  larger least swing would stop that, and miss more narrow gybes.
+  waits square for over a minute.
 - **Where should a tack go if the log breaks off in the middle of it?** It's listed as stalled, among the
   aborted turns and with no figure, though it may have been a good one. It could go with the other turns
   that have no figure.
@@ -24,6 +23,7 @@
 7. Nothing is found or measured across a gap, which is more than 5 seconds between samples.
 8. No turn has a loss figure when the winds before and after it differ by more than 10°.
 9. A turn that meets the other terms for a figure, with those winds at most 10° apart, gets one.
+10. No aborted gybe is listed with an angle under 25°.
 
 ## Other rules
 Reading
@@ -42,6 +42,7 @@ Finding turns
 - Within 10° of dead downwind, a gybe has to change sides by the mean heading over 10 seconds too.
 - The hanging is over once the boat stays further than that from the wind for 10 seconds, even if it got there slowly or by a shift. A tack's turning then ends where those seconds begin.
 - A turn that goes back to its old tack from there is aborted. A tack that stays there is stalled, and is listed with the aborted turns.
+- An aborted gybe whose angle, before rounding, is under 25° isn't a turn. It isn't counted, has no samples, cuts off no recovery and makes no other turn back to back.
 - Bearing away onto a run, or from head to wind, isn't a turn. But a tack that starts within 20° of the wind counts if it's completed, and the boat sailed clear on its old tack in the 60 seconds before.
 - A turn ends at a beam reach at the latest, so a penalty circle is a tack and a gybe.
 

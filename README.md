@@ -59,6 +59,9 @@ A loss is measured along the direction midway between the mean winds before and 
 If those differ by more than 10°, the turn gets no figure, and the reason is "the wind shifted". A wind
 instrument that reads over 10° differently on each tack looks the same as a shift.
 
+Waves yaw a boat on a run, so an aborted gybe of under 25° isn't counted as a turn. A bigger yaw can
+still look like an aborted turn.
+
 ## What's proved
 These hold for any samples that the reader keeps, which are proved to be in order of time, and for
 the list that's handed to the report. A gap is more than 5 seconds between samples.
@@ -76,6 +79,7 @@ the list that's handed to the report. A gap is more than 5 seconds between sampl
 - A completed turn ends with the wind on the other side, and an aborted one on the same side, unless a
   tack ends exactly downwind or a gybe exactly upwind. If the wind is the same before and after, a
   completed turn put the bow or stern right through it.
+- No aborted gybe is found or listed unless its heading gets at least 25° from where it began.
 
 **Plain turns are never missed** (src/plain_turns.stet). Each is found as a completed turn of the right
 kind, with its ends less than 15 seconds out. A turn is plain if all this is true, with no gap:

@@ -83,6 +83,21 @@ test "a turn during a recovery ends it, and both are back to back" {
   expect back_to_back(boat) == [true, true]
 }
 
+test "a yaw on a run doesn't cut off a gybe's recovery" {
+  var boat = Boat { heading: 150.0 }
+  boat.sail(40)
+  boat.sail(10, turn: 55.0, gain: -4.0)
+  boat.sail(8, gain: 1.6)
+  boat.sail(2, turn: -20.0, gain: 0.4)
+  boat.sail(2, turn: 20.0, gain: 0.4)
+  boat.sail(8, gain: 1.6)
+  boat.sail(30)
+
+  expect bounds(boat) == [(35, 40, 50, 68)]
+  expect recoveries(boat) == [:regained]
+  expect back_to_back(boat) == [false]
+}
+
 test "a turn within 25 seconds of a recovery is back to back, but doesn't spoil the one before" {
   (rest, expected) = each((22, true), (23, false))
   var boat = under_way()

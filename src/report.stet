@@ -17,7 +17,7 @@ type Figures {
   time: Text,
   speed_before: Knots,
   lowest_speed: Knots,
-  degrees: Int,  // The furthest that the boat turned, which for an aborted turn isn't at its end.
+  degrees: Int,
   entry: Duration,
   turning: Duration,
   recovery: Duration,
@@ -26,13 +26,12 @@ type Figures {
 fn Figures.new(log: [Sample], maneuver: Maneuver) -> Figures {
   turn = maneuver.turn
   turning = log[turn.start..=turn.end]
-  angles = turning.map(sample => compass.rotation(turning[0].heading, sample.heading).abs())
   speeds = log[maneuver.start..=maneuver.end].map(sample => sample.speed)
   Figures {
     time: turning[0].stamp,
     speed_before: samples.mean_speed(maneuvers.lead_in(log, maneuver.start)),
     lowest_speed: speeds.min() else panic("a maneuver has samples"),
-    degrees: ((angles.max() else panic("a turn has samples")) + degree / 2) / degree,
+    degrees: (turn.angle(log) + degree / 2) / degree,
     entry: samples.duration(log[maneuver.start..=turn.start]),
     turning: samples.duration(turning),
     recovery: samples.duration(log[turn.end..=maneuver.end]),

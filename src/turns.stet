@@ -20,6 +20,9 @@ pub table Kind | axis: Int   | zone: Int   | max_pause: Duration {
 // This close to dead downwind, the instruments can't tell which gybe the boat is on.
 const square = 5 * degree
 
+// Waves yaw a boat on a run toward dead downwind and back, just as a small aborted gybe would.
+const min_aborted_gybe = 25 * degree
+
 // A stalled tack is one that the boat was never seen to sail out of.
 pub type Outcome = completed | aborted | stalled
 
@@ -31,6 +34,16 @@ pub type Side = port | starboard
 // The tack that the boat was on before the turn.
 pub fn Turn.from(self) -> Side {
   if (@kind, @direction) is (:tack, :right) | (:gybe, :left) { :starboard } else { :port }
+}
+
+// The furthest that the boat turned, which for an aborted turn isn't at its end.
+pub fn Turn.angle(self, log: [Sample]) -> Int {
+  claim every at in @start..=@end { apart(log[@start].heading, log[at].heading) <= result }
+  claim any at in @start..=@end { apart(log[@start].heading, log[at].heading) == result }
+
+  turning = log[@start..=@end]
+  angles = turning.map(sample => compass.rotation(turning[0].heading, sample.heading).abs())
+  angles.max() else panic("a turn has samples")
 }
 
 // How far a heading is to the right of straight upwind for a tack, or of downwind for a gybe.
@@ -198,6 +211,7 @@ fn follow(log: [Sample], onset: Swing) -> (Turn?, Size) {
   claim onset.end <= result.1 < log.size
   claim has_no_gap(log, onset.end, result.1)
   claim if result.0 is some(turn) { turn.start == onset.start and turn.end == result.1 }
+  claim if result.0 is some(turn) { not turn.is_only_a_yaw(log) }
   claim if result.0 is some(turn) {
     turn.ends_as_named(log, wind_before(log, turn.start), wind_after(log, turn.end))
       and turn.kind.nears_wind(log, turn.start, turn.end, wind_before(log, turn.start))
@@ -223,6 +237,10 @@ fn follow(log: [Sample], onset: Swing) -> (Turn?, Size) {
   end = attempt.end(log, swing)
   outcome = attempt.outcome(log, swing.start, end) else return (none, end)
   turn = Turn { kind: attempt.kind, outcome, direction: swing.direction, start: swing.start, end }
+  if (turn.kind, outcome) is (:gybe, :aborted) and turn.angle(log) < min_aborted_gybe {
+    return (none, end)
+  }
+
   proof outcome_is_right(log, turn, wind_before(log, turn.start), wind_after(log, end))
   (turn, end)
 }

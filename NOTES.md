@@ -1,17 +1,7 @@
 # Notes
 
 ## Open questions
-- **What does the team's logger write?** The spec names no format, so the log is CSV with true wind.
-  NMEA sentences and apparent wind aren't read.
-- **Do the thresholds suit the boat?** The spec gives none, and there was no real log to try. They
-  were chosen on a simulated keelboat. Running almost square in big waves is the doubtful case: a
-  gybe through less than about 25° may be missed, and so may one that crosses at under 1° a second or
-  waits square for over a minute.
-- **Where should a tack go if the log breaks off in the middle of it?** It's listed as stalled, among the
-  aborted turns and with no figure, though it may have been a good one. It could go with the other turns
-  that have no figure.
-- **Does "regained speed" mean boat speed?** It's taken to, and not progress along the wind. So a boat
-  that sails low to build speed isn't charged for staying low once the speed is back.
+None.
 
 ## Rules that must always hold
 1. A wind shift without a change of heading never counts as a turn.
@@ -27,6 +17,7 @@
 
 ## Other rules
 Reading
+- The log is CSV with true wind. NMEA sentences and apparent wind aren't read.
 - A log is refused if the name of a column that's used appears twice, in any case.
 - A row with a blank or NaN reading, or the same time as the row before, is left out and counted.
 - So is a heading that leaps over 25°, and is more than halfway back within 2 seconds. In a slower log it has until the next sample, if the samples on either side of it are on opposite sides of north. A leap is from the last heading that was kept, even over a gap.
@@ -42,13 +33,16 @@ Finding turns
 - Within 10° of dead downwind, a gybe has to change sides by the mean heading over 10 seconds too.
 - The hanging is over once the boat stays further than that from the wind for 10 seconds, even if it got there slowly or by a shift. A tack's turning then ends where those seconds begin.
 - A turn that goes back to its old tack from there is aborted. A tack that stays there is stalled, and is listed with the aborted turns.
+- A tack that the log breaks off in is listed as stalled too, with no figure.
 - An aborted gybe whose angle, before rounding, is under 25° isn't a turn. It isn't counted, has no samples, cuts off no recovery and makes no other turn back to back.
 - Bearing away onto a run, or from head to wind, isn't a turn. But a tack that starts within 20° of the wind counts if it's completed, and the boat sailed clear on its old tack in the 60 seconds before.
 - A turn ends at a beam reach at the latest, so a penalty circle is a tack and a gybe.
+- These thresholds may miss a very narrow gybe, or one that crosses at under 1° a second or waits square for over a minute.
 
 Measuring
 - A span such as 20 or 90 seconds runs on to the first sample that's at least that far away.
 - In steady sailing the heading stays within 10° of its mean, and the wind within 20°. The speed is at least 1 knot and three quarters of its peak, and its two halves' means are within 5%.
+- Regained speed means boat speed, and not progress along the wind. So a boat that sails low to build speed isn't charged for staying low once the speed is back.
 - Holding 95% of the speed means having it at both ends of the 5 seconds, and on average. A dip that only starts after that isn't charged to the turn.
 - Progress is measured along the direction midway between the wind before the maneuver and after it, so that a small shift during the turn isn't credited to the crew. Gusts, leeway and current aren't allowed for.
 - Those winds are the means over the 20 seconds before the entry and the 20 after the recovery. The second stops short at a gap, the log's end or the next turn.

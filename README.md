@@ -115,11 +115,11 @@ kind, with its ends less than 15 seconds out. A turn is plain if all this is tru
   above one in that band that lost less.
 
 ## What's only tested
-- Reading the log's values, and printing the list, with its medians and other columns.
+- Reading the log's values, and printing messages and the list, with its medians and other columns.
 - Dropping compass spikes and headings averaged across north. The proofs take any heading that's kept as true.
 - The mean of a run of headings or wind directions, which the proofs take as given.
-- That turns which aren't plain are found, such as aborted ones or those in quick succession, and where
-  their turning begins and ends.
+- That turns which aren't plain are found, such as aborted tacks, aborted gybes of 25° or more and turns
+  in quick succession, and where their turning begins and ends.
 - That a turn with a pause in it is found only once.
 - That a recovery outlasts the dip in speed.
 - Where a failed recovery ends, and which reason is shown for it.

@@ -57,7 +57,8 @@ carried on as in the 20 steady seconds before the entry. [NOTES.md](NOTES.md) ha
 
 A loss is measured along the direction midway between the mean winds before and after the maneuver.
 If those differ by more than 10°, the turn gets no figure, and the reason is "the wind shifted". A wind
-instrument that reads over 10° differently on each tack looks the same as a shift.
+instrument that reads over 10° differently on each tack looks the same as a shift. Within that
+limit a shift can still move a figure, by about a meter for each degree between the two means.
 
 Waves yaw a boat on a run, so an aborted gybe of under 25° isn't counted as a turn. A bigger yaw can
 still look like an aborted turn.

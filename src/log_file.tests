@@ -66,3 +66,7 @@ test "jumps are counted among the rows that are kept, and timed as the log wrote
 
   expect parse(text) fails Problem.false_headings("2027-01-07T13:05:10+13:00")
 }
+
+test "a time that's thousands of years late only makes a gap" {
+  expect parse(header + "0,3,7,5,2\n429496729613,5,7,5,1\n").samples.size == 2
+}

@@ -97,6 +97,19 @@ test "what's on one side of a gap makes no difference to the other" (
   expect rows(log) == (rows(log[..cut]) + rows(log[cut..])).sorted()
 }
 
+type Years = Int where 1 <= it <= 17_000
+
+test "a gap of many years is no different from one of a minute" (years: Years, position: u16) {
+  boat = sail([:cross_wind, :cross_wind, :hold(10)])
+  var brief = copy boat.log, long = copy boat.log
+  for at in Int(position) % boat.log.size..boat.log.size {
+    brief[at].time += 1m
+    long[at].time += 24h * 365 * years
+  }
+
+  expect rows(spikes.remove(long)) == rows(spikes.remove(brief))
+}
+
 test "the shortest gap costs a turn its figure, from the steady sailing to the end of the recovery" {
   // The turn is from 30 to 40 seconds, and the speed is back at 58 and has been held by 63.
   whole = sail([:cross_wind, :hold(30)]).log

@@ -42,9 +42,10 @@ fn fast_run(log: [Sample], start: Size) -> (Size, Int) {
 
   var best: (Size, Int) = (start, 0), best_lead = 0, turned = 0
   for at in start + 1..log.size {
+    if samples.is_gap(log[at - 1], log[at]) { break }
     turned += compass.rotation(log[at - 1].heading, log[at].heading)
     lead = turned.abs() - (log[at].time - log[start].time).micros() * (spin_per_second / 1_000_000)
-    if lead <= 0 or samples.is_gap(log[at - 1], log[at]) { break }
+    if lead <= 0 { break }
     if lead > best_lead { (best, best_lead) = ((at, turned.abs()), lead) }
     if turned.abs() >= compass.circle { break }
   }

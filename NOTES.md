@@ -14,6 +14,9 @@ None.
 8. No turn has a loss figure when the winds before and after it differ by more than 10°.
 9. A turn that meets the other terms for a figure, with those winds at most 10° apart, gets one.
 10. No aborted gybe is listed with an angle under 25°.
+11. A turn has the same figures and section whichever other logs are given with it.
+12. Every listed turn is counted in exactly one row of the comparison, and only ranked turns affect its medians and ranges.
+13. No group is called clearly worse unless it and the benchmark each have 5 turns or more, and their ranges don't touch.
 
 ## Other rules
 Reading
@@ -55,5 +58,21 @@ Measuring
 
 Listing
 - A turn's wind strength is the mean over the 20 seconds before its entry, to a tenth of a knot. 10.0 is in the band from 10 to 15.
-- Equal losses, and turns that are set apart, are in order of time.
+- Equal losses, and turns that are set apart, are in the order of the logs given, then of time.
 - A turn's time is when the heading began to swing, as the log wrote it. Its angle is the furthest that the heading got from there, up to 180°.
+
+Several logs
+- A log's name is its argument as given, `-` included. CSV has it unaltered, even if a spreadsheet would take it for a formula.
+- With two or more logs, the first line ends as in " from 2 logs", the list has a column for the log before the time, and each warning or error about a log names it.
+- A name given twice is a wrong option, and is refused before anything is read. `a.csv` and `./a.csv` are two names.
+- Logs are read in the order given, and the first that's unreadable or damaged stops the run with no list.
+- Once all are read, the run stops with 1 if turns in two logs begin swinging at samples with the same time, heading, speed, wind direction and wind speed. Turns that are set apart count too.
+- Those are compared as they were read and not as written, so 360° is 0°, speeds are to a hundredth of a knot, and a time's offset is allowed for. The message names one such pair of logs, and the time as the first of them wrote it.
+
+Comparing
+- A turn's group is its log's name, that name up to and including its last `/` (or `./` if it has none), or the side in its From column.
+- The groups' order is that of their first logs given, even if those have no turns, or port before starboard.
+- Wind, the three phases and Loss are each the median of the figures that the list shows, to a tenth, halves to even.
+- Low and High are the least and greatest of n losses, after n/2 − ¾√n of them, rounded down, are left out at each end. With under 5 turns there's no range.
+- A ranked section's rows go by Loss as shown, and ties by the groups' order. The first with a range is the benchmark. Another is "clearly worse" if its Low is above the benchmark's High, and otherwise "too close to call". One with no range has "too few turns".
+- The sections of turns set apart only count each group's turns, in the groups' order. Empty rows and sections are left out, and with no turns there's only the first line, or the CSV header.

@@ -1,7 +1,7 @@
 // Sails generated tacks and gybes, and works out what should be printed from the script alone.
 import ./boat { Boat, track }
 import ./log_file
-import ./ranking
+import ./pool
 import ./report
 
 type Wind = Int where 0 <= it < 360
@@ -65,7 +65,7 @@ fn Drill.sail(self) -> Boat {
 // The cells of the one row that `--csv` prints, by column.
 fn Drill.printed(self) -> Map<Text, Text> {
   log = log_file.parse(@sail().csv()).samples
-  output = report.spreadsheet(log, ranking.rank(log, 5))
+  output = report.spreadsheet(pool.analyze("-", log, 5).turns)
   [header, row] = output.lines() else panic("a drill is one turn")
   var cells = Map<Text, Text>()
   for index, name in header.split(',').list() { cells[name] = row.split(',').list()[index] }

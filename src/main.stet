@@ -3,6 +3,7 @@ import io
 import system
 import ./jumps
 import ./log_file { Contents }
+import ./pool
 import ./ranking
 import ./report
 import ./samples
@@ -46,12 +47,9 @@ fn main() -> u8 {
   claim before ranking.rank(analyzed, _) { jumps.has_no_burst(analyzed) }
 
   // Each report is given the list just as it was ranked.
-  claim before report.text(shown, listed) {
-    last ranking.rank(analyzed, _) returned ranked and analyzed == shown and ranked == listed
-  }
-
-  claim before report.spreadsheet(shown, listed) {
-    last ranking.rank(analyzed, _) returned ranked and analyzed == shown and ranked == listed
+  claim before report.text(shown) { last pool.analyze returned analysis and analysis == shown }
+  claim before report.spreadsheet(listed) {
+    last pool.analyze returned analysis and analysis.turns == listed
   }
 
   options = cli.read<Options>("tack-cost") catch e { return cli.report(e) }
@@ -62,9 +60,8 @@ fn main() -> u8 {
   contents = log_file.parse(bytes.utf8_lossy()) catch e { return stop(1, "{e}") }
   warn(contents)
 
-  log = contents.samples
-  listings = ranking.rank(log, options.band)
-  output = if options.csv { report.spreadsheet(log, listings) } else { report.text(log, listings) }
+  analysis = pool.analyze(options.log.text(), contents.samples, options.band)
+  output = if options.csv { report.spreadsheet(analysis.turns) } else { report.text(analysis) }
   io.with_stdout(add => add(output)) catch e { return stop(3, "the output is incomplete: {e}") }
 
   0

@@ -1,6 +1,6 @@
 // Decides where in the list each maneuver goes.
 import ./compass { apart, degree }
-import ./losses { Meters, Verdict }
+import ./losses { Loss, Meters, Verdict }
 import ./maneuvers { Maneuver }
 import ./samples { Sample }
 import ./steady
@@ -60,6 +60,10 @@ fn Listing.new(log: [Sample], maneuver: Maneuver, width: BandWidth) -> Listing {
   verdict = losses.measure(log, maneuver)
   wind_speed = mean_wind_speed(maneuvers.lead_in(log, maneuver.start))
   Listing { section: section(maneuver, verdict, wind_speed, width), maneuver, verdict, wind_speed }
+}
+
+pub fn Listing.loss(self) -> Loss? {
+  if @verdict is :measured(loss) { loss } else { none }
 }
 
 fn Listing.sort_key(self) -> (Int, Int, Int, Int, Meters) {

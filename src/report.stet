@@ -1,46 +1,15 @@
 // Lays out the ranked list for a terminal or a spreadsheet.
 import csv
 import unicode
-import ./compass { degree }
-import ./losses { Loss, Meters }
-import ./maneuvers { Maneuver }
-import ./ranking { Listing, Section }
-import ./samples { Knots, Sample }
+import ./losses { Meters }
+import ./pool { Analysis, LoggedTurn }
+import ./ranking { Section }
+import ./samples { Knots }
 
 const legend = """
   Wind, Speed (beforehand) and Lowest are in knots. Each phase shows how long it took and what it
   lost. A loss is meters upwind for a tack and downwind for a gybe, and a negative one is a gain.
   """
-
-// What helps a coach to see why one maneuver cost more than another.
-type Figures {
-  time: Text,
-  speed_before: Knots,
-  lowest_speed: Knots,
-  degrees: Int,
-  entry: Duration,
-  turning: Duration,
-  recovery: Duration,
-}
-
-fn Figures.new(log: [Sample], maneuver: Maneuver) -> Figures {
-  turn = maneuver.turn
-  turning = log[turn.start..=turn.end]
-  speeds = log[maneuver.start..=maneuver.end].map(sample => sample.speed)
-  Figures {
-    time: turning[0].stamp,
-    speed_before: samples.mean_speed(maneuvers.lead_in(log, maneuver.start)),
-    lowest_speed: speeds.min() else panic("a maneuver has samples"),
-    degrees: (turn.angle(log) + degree / 2) / degree,
-    entry: samples.duration(log[maneuver.start..=turn.start]),
-    turning: samples.duration(turning),
-    recovery: samples.duration(log[turn.end..=maneuver.end]),
-  }
-}
-
-fn loss_of(listing: Listing) -> Loss? {
-  if listing.verdict is :measured(loss) { loss } else { none }
-}
 
 fn title(section: Section) -> Text {
   match section {
@@ -62,11 +31,11 @@ const headings: List<Text> = [
   "Time", "From", "Wind", "Speed", "Lowest", "Angle", "Entry", "Turning", "Recovery", "Loss",
 ]
 
-fn cells(log: [Sample], listing: Listing) -> List<Text> {
-  figures = Figures(log, listing.maneuver)
-  loss = loss_of(listing)
+fn cells(logged: LoggedTurn) -> List<Text> {
+  (listing, figures) = (logged.listing, logged.figures)
+  loss = listing.loss()
   [
-    figures.time,
+    logged.onset.stamp,
     listing.maneuver.turn.from().name,
     "{listing.wind_speed}",
     "{figures.speed_before}",
@@ -96,20 +65,21 @@ fn format_rows(rows: [List<Text>]) -> Text {
   ])
 }
 
-fn ranked_table(log: [Sample], listings: [Listing]) -> Text {
-  totals = listings.filter_map(loss_of).map(loss => loss.total()).sorted()
+fn ranked_table(turns: [LoggedTurn]) -> Text {
+  totals = turns.filter_map(logged => logged.listing.loss()).map(loss => loss.total()).sorted()
   median = (totals[(totals.size - 1) / 2] + totals[totals.size / 2]).div(2, :half_even)
   var rows: List<List<Text>> = [["#"] + headings]
-  for index, listing in listings { rows.push(["{index + 1}"] + cells(log, listing)) }
-  "{title(listings[0].section)}, median loss {median}m\n{format_rows(rows)}"
+  for index, logged in turns { rows.push(["{index + 1}"] + cells(logged)) }
+  "{title(turns[0].listing.section)}, median loss {median}m\n{format_rows(rows)}"
 }
 
-fn unranked_table(log: [Sample], listings: [Listing]) -> Text {
+fn unranked_table(turns: [LoggedTurn]) -> Text {
   var rows: List<List<Text>> = [["Turn"] + headings]
-  for listing in listings {
+  for logged in turns {
+    listing = logged.listing
     turn = listing.maneuver.turn
     var row: List<Text> = [if turn.outcome is :stalled { "stalled tack" } else { turn.kind.name }]
-    row += cells(log, listing)
+    row += cells(logged)
     if listing.verdict is :unmeasured(obstacle) and listing.section is not :back_to_back {
       row.push(obstacle.text)
     }
@@ -117,24 +87,25 @@ fn unranked_table(log: [Sample], listings: [Listing]) -> Text {
     rows.push(row)
   }
 
-  "{title(listings[0].section)}\n{format_rows(rows)}"
+  "{title(turns[0].listing.section)}\n{format_rows(rows)}"
 }
 
-pub fn text(log: [Sample], listings: [Listing]) -> Text {
+pub fn text(analysis: Analysis) -> Text {
+  turns = analysis.turns
   var parts: List<Text> = [
-    "{listings.size.with_noun("turn", "turns")} in {log.size.with_noun("sample", "samples")}\n",
+    "{turns.size.with_noun("turn", "turns")} in {analysis.sample_count.with_noun("sample", "samples")}\n",
   ]
-  for group in listings.chunks_by(listing => listing.section) {
+  for group in turns.chunks_by(logged => logged.listing.section) {
     parts.push(
-      if group[0].section is :ranked(_, _, _) {
-        ranked_table(log, group)
+      if group[0].listing.section is :ranked(_, _, _) {
+        ranked_table(group)
       } else {
-        unranked_table(log, group)
+        unranked_table(group)
       }
     )
   }
 
-  if not listings.is_empty() { parts.push("{legend}\n") }
+  if not turns.is_empty() { parts.push("{legend}\n") }
   parts.join("\n")
 }
 
@@ -162,14 +133,14 @@ data Row {
 
 Row is csv.Csv
 
-fn Row.new(log: [Sample], listing: Listing, place: Int) -> Row {
+fn Row.new(logged: LoggedTurn, place: Int) -> Row {
+  (listing, figures) = (logged.listing, logged.figures)
   turn = listing.maneuver.turn
-  figures = Figures(log, listing.maneuver)
-  loss = loss_of(listing)
+  loss = listing.loss()
   Row {
     section: title(listing.section),
     rank: if listing.section is :ranked(_, _, _) { place } else { none },
-    time: figures.time,
+    time: logged.onset.stamp,
     turn: turn.kind.name,
     outcome: turn.outcome.name,
     from: turn.from().name,
@@ -188,12 +159,12 @@ fn Row.new(log: [Sample], listing: Listing, place: Int) -> Row {
   }
 }
 
-pub fn spreadsheet(log: [Sample], listings: [Listing]) -> Text {
+pub fn spreadsheet(turns: [LoggedTurn]) -> Text {
   // The only text from the log is a time that has been parsed, so no cell can be a formula.
   var writer = csv.Writer.for_programs(',', line_ending: :lf)
   writer.write_header<Row>()
-  for group in listings.chunks_by(listing => listing.section) {
-    for index, listing in group { writer.write_record(Row(log, listing, index + 1)) }
+  for group in turns.chunks_by(logged => logged.listing.section) {
+    for index, logged in group { writer.write_record(Row(logged, index + 1)) }
   }
 
   writer.take_text()

@@ -4,6 +4,7 @@ import ./compass { degree }
 import ./jumps
 import ./log_file
 import ./maneuvers
+import ./pool
 import ./ranking
 import ./report
 import ./samples { Sample }
@@ -45,6 +46,8 @@ fn sail(steps: [Step]) -> Boat {
   boat
 }
 
+fn report_of(log: [Sample]) -> Text { report.text(pool.analyze("-", log, 5)) }
+
 // The samples of a log that's rightly refused are reported too, since they're the wildest.
 fn expect_reported(steps: [Step]) {
   boat = sail(steps)
@@ -54,7 +57,7 @@ fn expect_reported(steps: [Step]) {
     kept
   }
 
-  expect report.text(log, ranking.rank(log, 5)).count("°") == maneuvers.find(log).size
+  expect report_of(log).count("°") == maneuvers.find(log).size
 }
 
 test "any session is reported, with a row for each turn, or refused for its jumps" (
@@ -78,12 +81,12 @@ test "it makes no difference where north is" (steps: List<Step>, offset: Degrees
     wind_direction: compass.bearing(sample.wind_direction + offset * degree),
   })
 
-  expect report.text(rotated, ranking.rank(rotated, 5)) == report.text(log, ranking.rank(log, 5))
+  expect report_of(rotated) == report_of(log)
 }
 
 // The report's rows, without their places in the ranking.
 fn rows(log: [Sample]) -> List<Text> {
-  ranking.rank(log, 5).map(listing => report.spreadsheet(log, [listing])).sorted()
+  pool.analyze("-", log, 5).turns.map(logged => report.spreadsheet([logged])).sorted()
 }
 
 test "what's on one side of a gap makes no difference to the other" (
@@ -155,5 +158,5 @@ test "a damaged log is refused or analyzed, and never crashes" (position: u16, n
   if new_byte is some(byte) { input[index] = byte } else { input.truncate(index) }
 
   contents = log_file.parse(input.utf8_lossy()) catch _ { return }
-  expect report.text(contents.samples, ranking.rank(contents.samples, 5)).contains("sample")
+  expect report_of(contents.samples).contains("sample")
 }

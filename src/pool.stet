@@ -1,0 +1,51 @@
+// Keeps what the reports need of each log, so that its samples needn't be held while the next is
+// read.
+import ./compass { degree }
+import ./maneuvers { Maneuver }
+import ./ranking { BandWidth, Listing }
+import ./samples { Knots, Sample }
+
+// What helps a coach to see why one maneuver cost more than another.
+pub data Figures {
+  speed_before: Knots,
+  lowest_speed: Knots,
+  degrees: Int,
+  entry: Duration,
+  turning: Duration,
+  recovery: Duration,
+}
+
+fn Figures.new(log: [Sample], maneuver: Maneuver) -> Figures {
+  turn = maneuver.turn
+  speeds = log[maneuver.start..=maneuver.end].map(sample => sample.speed)
+  Figures {
+    speed_before: samples.mean_speed(maneuvers.lead_in(log, maneuver.start)),
+    lowest_speed: speeds.min() else panic("a maneuver has samples"),
+    degrees: (turn.angle(log) + degree / 2) / degree,
+    entry: samples.duration(log[maneuver.start..=turn.start]),
+    turning: samples.duration(log[turn.start..=turn.end]),
+    recovery: samples.duration(log[turn.end..=maneuver.end]),
+  }
+}
+
+// `onset` is the sample at which the heading began to swing.
+pub data LoggedTurn { log_name: Text, onset: Sample, listing: Listing, figures: Figures }
+
+fn LoggedTurn.new(log_name: Str, log: [Sample], listing: Listing) -> LoggedTurn {
+  maneuver = listing.maneuver
+  LoggedTurn { log_name, onset: log[maneuver.turn.start], listing, figures: Figures(log, maneuver) }
+}
+
+// One log's turns, as they rank on their own.
+pub type Analysis {
+  pub readonly name: Text,
+  pub readonly sample_count: Size,
+  pub readonly turns: List<LoggedTurn>,
+}
+
+pub fn analyze(name: Str, log: [Sample], width: BandWidth) -> Analysis {
+  claim result.turns.map(logged => logged.listing) == ranking.rank(log, width)
+
+  turns = ranking.rank(log, width).map(listing => LoggedTurn(name, log, listing))
+  Analysis { name, sample_count: log.size, turns }
+}

@@ -65,7 +65,8 @@ fn Drill.sail(self) -> Boat {
 // The cells of the one row that `--csv` prints, by column.
 fn Drill.printed(self) -> Map<Text, Text> {
   log = log_file.parse(@sail().csv()).samples
-  output = report.spreadsheet(pool.analyze("-", log, 5).turns)
+  analysis = pool.analyze("-", log, 5)
+  output = report.spreadsheet([analysis], pool.merge([analysis]))
   [header, row] = output.lines() else panic("a drill is one turn")
   var cells = Map<Text, Text>()
   for index, name in header.split(',').list() { cells[name] = row.split(',').list()[index] }

@@ -3,22 +3,24 @@ import io
 import system
 import ./jumps
 import ./log_file { Contents }
-import ./pool
+import ./pool { Analysis }
 import ./ranking
 import ./report
 import ./samples
 
-// Ranks the tacks and gybes in a yacht's log by the distance that each one lost.
+// Ranks the tacks and gybes in a yacht's logs by the distance that each one lost.
 data Options {
-  log: cli.FileOrDash,          // CSV with time, heading, speed, wind_direction and wind_speed
+  logs: Logs,                   // CSV with time, heading, speed, wind_direction and wind_speed
   band: ranking.BandWidth = 5,  // how wide each band of wind strength is
   csv: Bool,                    // print the list as CSV
 }
 
-Options is cli.Cli { log as "LOG", band as "--band KNOTS" }
+type Logs = List<cli.FileOrDash> where it.size > 0
+
+Options is cli.Cli { logs as "LOG", band as "--band KNOTS" }
 
 // Says what's missing from the log, since turns may be missing with it.
-fn warn(contents: Contents) {
+fn warn(prefix: Str, contents: Contents) {
   log = contents.samples
   var gaps = 0
   for at in 1..log.size {
@@ -31,12 +33,22 @@ fn warn(contents: Contents) {
     ("rows left out for a spike in the heading", contents.compass_spikes),
     ("gaps in the log, where no turn can be seen", gaps),
   ] {
-    if count > 0 { io.print_error("tack-cost: {what}: {count}") }
+    if count > 0 { io.print_error("tack-cost: {prefix}{what}: {count}") }
   }
 }
 
 fn stop(exit_code: u8, message: Str) -> u8 {
   io.report(exit_code, "tack-cost: {system.unquoted_line(message)}")
+}
+
+fn repeated_name(names: [Text]) -> Text? {
+  var seen = Set<Text>()
+  for name in names {
+    if seen.has(name) { return name }
+    seen.add(name)
+  }
+
+  none
 }
 
 fn main() -> u8 {
@@ -47,21 +59,41 @@ fn main() -> u8 {
   claim before ranking.rank(analyzed, _) { jumps.has_no_burst(analyzed) }
 
   // Each report is given the list just as it was ranked.
-  claim before report.text(shown) { last pool.analyze returned analysis and analysis == shown }
-  claim before report.spreadsheet(listed) {
-    last pool.analyze returned analysis and analysis.turns == listed
+  claim before report.text(shown, listed) {
+    last pool.merge(analyses) returned merged and analyses == shown and merged == listed
+  }
+
+  claim before report.spreadsheet(shown, listed) {
+    last pool.merge(analyses) returned merged and analyses == shown and merged == listed
   }
 
   options = cli.read<Options>("tack-cost") catch e { return cli.report(e) }
-  bytes = io.reader_or_stdin(options.log.path()).read_all() catch e { return stop(2, "{e}") }
+  if repeated_name(options.logs.map(log => Text(log.text()))) is some(name) {
+    return stop(2, "the log {name} was given twice")
+  }
 
-  // Bytes that aren't UTF-8 are harmless in a column that isn't used, and are refused in one that
-  // is.
-  contents = log_file.parse(bytes.utf8_lossy()) catch e { return stop(1, "{e}") }
-  warn(contents)
+  is_one_log = options.logs.size == 1
+  var analyses = List<Analysis>()
+  for log in options.logs {
+    prefix = if is_one_log { "" } else { "{log.text()}: " }
+    bytes = io.reader_or_stdin(log.path()).read_all() catch e {
+      return stop(2, if is_one_log { "{e}" } else { "{prefix}{e.reason}" })
+    }
 
-  analysis = pool.analyze(options.log.text(), contents.samples, options.band)
-  output = if options.csv { report.spreadsheet(analysis.turns) } else { report.text(analysis) }
+    // Bytes that aren't UTF-8 are harmless in a column that isn't used, and are refused in one that
+    // is.
+    contents = log_file.parse(bytes.utf8_lossy()) catch e { return stop(1, "{prefix}{e}") }
+    warn(prefix, contents)
+    analyses.push(pool.analyze(log.text(), contents.samples, options.band))
+  }
+
+  turns = pool.merge(analyses)
+  output = if options.csv {
+    report.spreadsheet(analyses, turns)
+  } else {
+    report.text(analyses, turns)
+  }
+
   io.with_stdout(add => add(output)) catch e { return stop(3, "the output is incomplete: {e}") }
 
   0

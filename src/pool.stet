@@ -1,5 +1,5 @@
-// Keeps what the reports need of each log, so that its samples needn't be held while the next is
-// read.
+// Puts several logs' turns in one list. Each log is analyzed alone, and only what the reports need
+// is kept, so that its samples needn't be held while the next is read.
 import ./compass { degree }
 import ./maneuvers { Maneuver }
 import ./ranking { BandWidth, Listing }
@@ -48,4 +48,10 @@ pub fn analyze(name: Str, log: [Sample], width: BandWidth) -> Analysis {
 
   turns = ranking.rank(log, width).map(listing => LoggedTurn(name, log, listing))
   Analysis { name, sample_count: log.size, turns }
+}
+
+// Ranks all the turns together. Those that aren't ranked, or that tie, stay in the order of their
+// logs, and then of time.
+pub fn merge(analyses: [Analysis]) -> List<LoggedTurn> {
+  analyses.flat_map(analysis => analysis.turns).sorted_by(logged => logged.listing.sort_key())
 }

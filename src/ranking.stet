@@ -66,7 +66,7 @@ pub fn Listing.loss(self) -> Loss? {
   if @verdict is :measured(loss) { loss } else { none }
 }
 
-fn Listing.sort_key(self) -> (Int, Int, Int, Int, Meters) {
+pub fn Listing.sort_key(self) -> (Int, Int, Int, Int, Meters) {
   match (@section, @verdict) {
     (:ranked(kind, low, high), :measured(loss)) => (0, Int(kind), low, high, loss.total())
     (:ranked(_, _, _), :unmeasured(_)) => panic("a ranked turn has a loss")

@@ -27,14 +27,18 @@ fn phase_cell(span: Duration, lost: Meters?) -> Text {
   "{seconds} {meters.text().pad_start(5)}m"
 }
 
-const headings: List<Text> = [
-  "Time", "From", "Wind", "Speed", "Lowest", "Angle", "Entry", "Turning", "Recovery", "Loss",
-]
+fn headings(label: Str, names_logs: Bool) -> List<Text> {
+  var row: List<Text> = [label]
+  if names_logs { row.push("Log") }
+  row + ["Time", "From", "Wind", "Speed", "Lowest", "Angle", "Entry", "Turning", "Recovery", "Loss"]
+}
 
-fn cells(logged: LoggedTurn) -> List<Text> {
+fn cells(label: Str, logged: LoggedTurn, names_logs: Bool) -> List<Text> {
   (listing, figures) = (logged.listing, logged.figures)
   loss = listing.loss()
-  [
+  var row: List<Text> = [label]
+  if names_logs { row.push(logged.log_name) }
+  row + [
     logged.onset.stamp,
     listing.maneuver.turn.from().name,
     "{listing.wind_speed}",
@@ -48,38 +52,27 @@ fn cells(logged: LoggedTurn) -> List<Text> {
   ]
 }
 
-// Each row is a label, its `cells`, and perhaps a note.
-fn format_rows(rows: [List<Text>]) -> Text {
-  unicode.format_table(rows, [
-    :left,
-    :left,
-    :left,
-    :right,
-    :right,
-    :right,
-    :right,
-    :right,
-    :right,
-    :right,
-    :right,
-  ])
+// Each row is its `cells`, and perhaps a note. The eight figures, from Wind to Loss, align right.
+fn format_rows(rows: [List<Text>], names_logs: Bool) -> Text {
+  words = List.filled(if names_logs { 4 } else { 3 }, unicode.Align.left)
+  unicode.format_table(rows, words + List.filled(8, unicode.Align.right))
 }
 
-fn ranked_table(turns: [LoggedTurn]) -> Text {
+fn ranked_table(turns: [LoggedTurn], names_logs: Bool) -> Text {
   totals = turns.filter_map(logged => logged.listing.loss()).map(loss => loss.total()).sorted()
   median = (totals[(totals.size - 1) / 2] + totals[totals.size / 2]).div(2, :half_even)
-  var rows: List<List<Text>> = [["#"] + headings]
-  for index, logged in turns { rows.push(["{index + 1}"] + cells(logged)) }
-  "{title(turns[0].listing.section)}, median loss {median}m\n{format_rows(rows)}"
+  var rows: List<List<Text>> = [headings("#", names_logs)]
+  for index, logged in turns { rows.push(cells("{index + 1}", logged, names_logs)) }
+  "{title(turns[0].listing.section)}, median loss {median}m\n{format_rows(rows, names_logs)}"
 }
 
-fn unranked_table(turns: [LoggedTurn]) -> Text {
-  var rows: List<List<Text>> = [["Turn"] + headings]
+fn unranked_table(turns: [LoggedTurn], names_logs: Bool) -> Text {
+  var rows: List<List<Text>> = [headings("Turn", names_logs)]
   for logged in turns {
     listing = logged.listing
     turn = listing.maneuver.turn
-    var row: List<Text> = [if turn.outcome is :stalled { "stalled tack" } else { turn.kind.name }]
-    row += cells(logged)
+    label = if turn.outcome is :stalled { "stalled tack" } else { turn.kind.name }
+    var row = cells(label, logged, names_logs)
     if listing.verdict is :unmeasured(obstacle) and listing.section is not :back_to_back {
       row.push(obstacle.text)
     }
@@ -87,20 +80,25 @@ fn unranked_table(turns: [LoggedTurn]) -> Text {
     rows.push(row)
   }
 
-  "{title(turns[0].listing.section)}\n{format_rows(rows)}"
+  "{title(turns[0].listing.section)}\n{format_rows(rows, names_logs)}"
 }
 
-pub fn text(analysis: Analysis) -> Text {
-  turns = analysis.turns
-  var parts: List<Text> = [
-    "{turns.size.with_noun("turn", "turns")} in {analysis.sample_count.with_noun("sample", "samples")}\n",
-  ]
+fn first_line(analyses: [Analysis]) -> Text {
+  turns = analyses.sum(analysis => analysis.turns.size).with_noun("turn", "turns")
+  sample_count = analyses.sum(analysis => analysis.sample_count).with_noun("sample", "samples")
+  source = if analyses.size > 1 { " from {analyses.size.with_commas()} logs" } else { "" }
+  "{turns} in {sample_count}{source}\n"
+}
+
+pub fn text(analyses: [Analysis], turns: [LoggedTurn]) -> Text {
+  names_logs = analyses.size > 1
+  var parts: List<Text> = [first_line(analyses)]
   for group in turns.chunks_by(logged => logged.listing.section) {
     parts.push(
       if group[0].listing.section is :ranked(_, _, _) {
-        ranked_table(group)
+        ranked_table(group, names_logs)
       } else {
-        unranked_table(group)
+        unranked_table(group, names_logs)
       }
     )
   }
@@ -113,6 +111,7 @@ pub fn text(analysis: Analysis) -> Text {
 data Row {
   section: Text,
   rank: Int?,
+  log: Text?,
   time: Text,
   turn: Text,
   outcome: Text,
@@ -133,13 +132,14 @@ data Row {
 
 Row is csv.Csv
 
-fn Row.new(logged: LoggedTurn, place: Int) -> Row {
+fn Row.new(logged: LoggedTurn, place: Int, names_logs: Bool) -> Row {
   (listing, figures) = (logged.listing, logged.figures)
   turn = listing.maneuver.turn
   loss = listing.loss()
   Row {
     section: title(listing.section),
     rank: if listing.section is :ranked(_, _, _) { place } else { none },
+    log: if names_logs { logged.log_name } else { none },
     time: logged.onset.stamp,
     turn: turn.kind.name,
     outcome: turn.outcome.name,
@@ -159,12 +159,17 @@ fn Row.new(logged: LoggedTurn, place: Int) -> Row {
   }
 }
 
-pub fn spreadsheet(turns: [LoggedTurn]) -> Text {
-  // The only text from the log is a time that has been parsed, so no cell can be a formula.
+pub fn spreadsheet(analyses: [Analysis], turns: [LoggedTurn]) -> Text {
+  names_logs = analyses.size > 1
+  header = csv.column_names<Row>().filter(name => names_logs or name != "log")
+
+  // The only text from a log is a time that has been parsed, so a log can't make a cell a formula.
+  // Its name is the user's own, and is written as given.
   var writer = csv.Writer.for_programs(',', line_ending: :lf)
-  writer.write_header<Row>()
+  writer.write_row(header)
+  writer.use_header(header)
   for group in turns.chunks_by(logged => logged.listing.section) {
-    for index, logged in group { writer.write_record(Row(logged, index + 1)) }
+    for index, logged in group { writer.write_record(Row(logged, index + 1, names_logs)) }
   }
 
   writer.take_text()

@@ -46,7 +46,10 @@ fn sail(steps: [Step]) -> Boat {
   boat
 }
 
-fn report_of(log: [Sample]) -> Text { report.text(pool.analyze("-", log, 5)) }
+fn report_of(log: [Sample]) -> Text {
+  analysis = pool.analyze("-", log, 5)
+  report.text([analysis], pool.merge([analysis]))
+}
 
 // The samples of a log that's rightly refused are reported too, since they're the wildest.
 fn expect_reported(steps: [Step]) {
@@ -86,7 +89,8 @@ test "it makes no difference where north is" (steps: List<Step>, offset: Degrees
 
 // The report's rows, without their places in the ranking.
 fn rows(log: [Sample]) -> List<Text> {
-  pool.analyze("-", log, 5).turns.map(logged => report.spreadsheet([logged])).sorted()
+  analysis = pool.analyze("-", log, 5)
+  analysis.turns.map(logged => report.spreadsheet([analysis], [logged])).sorted()
 }
 
 test "what's on one side of a gap makes no difference to the other" (

@@ -67,7 +67,7 @@ Several logs
 - A name given twice is a wrong option, and is refused before anything is read. `a.csv` and `./a.csv` are two names.
 - Logs are read in the order given, and the first that's unreadable or damaged stops the run with no list.
 - Once all are read, the run stops with 1 if turns in two logs begin swinging at samples with the same time, heading, speed, wind direction and wind speed. Turns that are set apart count too.
-- Those are compared as they were read and not as written, so 360° is 0°, speeds are to a hundredth of a knot, and a time's offset is allowed for. The message names one such pair of logs, and the time as the first of them wrote it.
+- Those are compared as they were read and not as written, so 360° is 0°, speeds are to a hundredth of a knot, and a time's offset is allowed for. The message names one such pair of logs, and the time as the one that it names first wrote it.
 
 Comparing
 - A turn's group is its log's name, that name up to and including its last `/` (or `./` if it has none), or the side in its From column.

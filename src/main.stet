@@ -3,6 +3,7 @@ import io
 import system
 import ./jumps
 import ./log_file { Contents }
+import ./overlaps
 import ./pool { Analysis }
 import ./ranking
 import ./report
@@ -88,6 +89,11 @@ fn main() -> u8 {
   }
 
   turns = pool.merge(analyses)
+  if overlaps.find(turns) is some((first, second)) {
+    names = "{turns[first].log_name} and {turns[second].log_name}"
+    return stop(1, "{names} overlap: both have the turn at time {turns[first].onset.stamp}")
+  }
+
   output = if options.csv {
     report.spreadsheet(analyses, turns)
   } else {

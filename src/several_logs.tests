@@ -120,6 +120,22 @@ test "a name that's given twice is refused before anything is read" with scenari
   })
 }
 
+test "exports that share a turn are refused, once every log has been read" with scenarios {
+  with_tool(() => {
+    var boat = spaced(12.0, [:tack(10, 3.0), :tack(8, 4.0), :tack(10, 3.5)])
+    write_file("day.csv", boat.csv())
+    boat.log.remove_range(0, 35)
+    write_file("race.csv", boat.csv())
+
+    expect run_command("day.csv race.csv {each("", "--csv")}") == CommandResult {
+      exit_code: 1,
+      stderr: "tack-cost: day.csv and race.csv overlap: both have the turn at time 128\n",
+    }
+
+    expect run_command("day.csv race.csv missing.csv").exit_code == 2
+  })
+}
+
 test "at least one log is needed" with scenarios {
   with_tool(() => { expect run_command("--csv").exit_code == 2 })
 }

@@ -2,6 +2,7 @@
 import csv
 import unicode
 import ./losses { Meters }
+import ./medians
 import ./pool { Analysis, LoggedTurn }
 import ./ranking { Section }
 import ./samples { Knots }
@@ -59,8 +60,7 @@ fn format_rows(rows: [List<Text>], names_logs: Bool) -> Text {
 }
 
 fn ranked_table(turns: [LoggedTurn], names_logs: Bool) -> Text {
-  totals = turns.filter_map(logged => logged.listing.loss()).map(loss => loss.total()).sorted()
-  median = (totals[(totals.size - 1) / 2] + totals[totals.size / 2]).div(2, :half_even)
+  median = medians.median(turns.filter_map(logged => logged.listing.loss()?.total()))
   var rows: List<List<Text>> = [headings("#", names_logs)]
   for index, logged in turns { rows.push(cells("{index + 1}", logged, names_logs)) }
   "{title(turns[0].listing.section)}, median loss {median}m\n{format_rows(rows, names_logs)}"

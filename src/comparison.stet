@@ -67,6 +67,8 @@ fn Row.new(section: Section, group: Str, members: [LoggedTurn]) -> Row {
   Row { group, count: members.size, summary }
 }
 
+pub fn Row.range(self) -> Range? { (try @summary).range }
+
 pub data Standings { section: Section, rows: List<Row> }
 
 fn Standings.new(
@@ -78,6 +80,31 @@ fn Standings.new(
   groups = members.group_by(logged => by.group_of(logged)).entry_list()
   rows = groups.map(group => Row(section, group.key, group.value))
   Standings { section, rows: rows.sorted_by(row => (row.summary?.loss else 0, places[row.group])) }
+}
+
+pub table Verdict | text: Str {
+  too_few         | "too few turns"
+  benchmark       | "benchmark"
+  clearly_worse   | "clearly worse"
+  too_close       | "too close to call"
+}
+
+// A verdict for each row of a ranked section.
+pub fn verdicts(rows: [Row]) -> List<Verdict> {
+  var judged = List<Verdict>(), benchmark: Range? = none
+  for row in rows {
+    match (row.range(), benchmark) {
+      (none, _) => judged.push(:too_few)
+      (some(range), none) => {
+        judged.push(:benchmark)
+        benchmark = range
+      }
+      (some(range), some(best)) =>
+        judged.push(if range.low > best.high { :clearly_worse } else { :too_close })
+    }
+  }
+
+  judged
 }
 
 // The sections are in the order that they have in `listed`.

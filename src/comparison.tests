@@ -38,3 +38,29 @@ test "an aborted turn's figure is in no median" {
     == Summary { wind_speed: 12.0, entry: 0.0, turning: 1.2, recovery: 5.4, loss: 6.6, range: none }
   expect aborted.rows[0].count == 2 and aborted.rows[0].summary is none
 }
+
+// Each row has these losses, in tenths of a meter.
+fn verdicts_of(groups: [List<Int>]) -> List<Verdict> {
+  verdicts(groups.map(tenths => {
+    lost = tenths.map(units => Meters.units(units))
+    (loss, range) = (median(lost), medians.likely_range(lost))
+    summary = Summary { wind_speed: 12.0, entry: 0.0, turning: 0.0, recovery: loss, loss, range }
+    Row { group: "", count: lost.size, summary }
+  }))
+}
+
+test "the benchmark is the first row with a range, and ranges that touch are too close" {
+  expect verdicts_of([
+    [0, 0, 0, 0],
+    [10, 20, 30, 40, 50],
+    [50, 60, 60, 60, 60],
+    [51, 61, 61, 61, 61],
+    [20, 70, 70, 70, 70],
+    [99, 99, 99, 99],
+  ]) == [:too_few, :benchmark, :too_close, :clearly_worse, :too_close, :too_few]
+}
+
+test "a row is only judged against the benchmark, and not against the row above" {
+  expect verdicts_of([[0, 0, 0, 0, 90], [10, 10, 10, 10, 10], [80, 80, 80, 80, 80]])
+    == [:benchmark, :too_close, :too_close]
+}

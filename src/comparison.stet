@@ -23,7 +23,7 @@ fn Grouping.group_of(self, logged: LoggedTurn) -> Text {
 // Each group's place in the order that settles ties. A log counts even if it has no turns.
 fn Grouping.places(self, log_names: [Text]) -> Map<Text, Size> {
   groups: List<Text> = match self {
-    :log => log_names
+    :log => copy log_names
     :folder => log_names.map(name => folder_of(name))
     :side => [Side.port.name, Side.starboard.name]
   }

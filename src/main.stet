@@ -1,6 +1,8 @@
 import cli
 import io
 import system
+import ./comparison
+import ./comparison_report
 import ./jumps
 import ./log_file { Contents }
 import ./overlaps
@@ -13,12 +15,13 @@ import ./samples
 data Options {
   logs: Logs,                   // CSV with time, heading, speed, wind_direction and wind_speed
   band: ranking.BandWidth = 5,  // how wide each band of wind strength is
-  csv: Bool,                    // print the list as CSV
+  by: comparison.Grouping?,     // compare groups of turns, in place of the list
+  csv: Bool,                    // print the list or the comparison as CSV
 }
 
 type Logs = List<cli.FileOrDash> where it.size > 0
 
-Options is cli.Cli { logs as "LOG", band as "--band KNOTS" }
+Options is cli.Cli { logs as "LOG", band as "--band KNOTS", by as "--by" }
 
 // Says what's missing from the log, since turns may be missing with it.
 fn warn(prefix: Str, contents: Contents) {
@@ -94,7 +97,14 @@ fn main() -> u8 {
     return stop(1, "{names} overlap: both have the turn at time {turns[first].onset.stamp}")
   }
 
-  output = if options.csv {
+  output = if options.by is some(by) {
+    compared = comparison.compare(analyses.map(analysis => analysis.name), turns, by)
+    if options.csv {
+      comparison_report.spreadsheet(compared)
+    } else {
+      comparison_report.text(analyses, compared)
+    }
+  } else if options.csv {
     report.spreadsheet(analyses, turns)
   } else {
     report.text(analyses, turns)

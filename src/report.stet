@@ -12,7 +12,7 @@ const legend = """
   lost. A loss is meters upwind for a tack and downwind for a gybe, and a negative one is a gain.
   """
 
-fn title(section: Section) -> Text {
+pub fn title(section: Section) -> Text {
   match section {
     :ranked(:tack, low, high) => "Tacks in {low} to {high} knots"
     :ranked(:gybe, low, high) => "Gybes in {low} to {high} knots"
@@ -83,7 +83,7 @@ fn unranked_table(turns: [LoggedTurn], names_logs: Bool) -> Text {
   "{title(turns[0].listing.section)}\n{format_rows(rows, names_logs)}"
 }
 
-fn first_line(analyses: [Analysis]) -> Text {
+pub fn first_line(analyses: [Analysis]) -> Text {
   turns = analyses.sum(analysis => analysis.turns.size).with_noun("turn", "turns")
   sample_count = analyses.sum(analysis => analysis.sample_count).with_noun("sample", "samples")
   source = if analyses.size > 1 { " from {analyses.size.with_commas()} logs" } else { "" }

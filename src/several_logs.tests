@@ -127,7 +127,7 @@ test "exports that share a turn are refused, once every log has been read" with 
     boat.log.remove_range(0, 35)
     write_file("race.csv", boat.csv())
 
-    expect run_command("day.csv race.csv {each("", "--csv")}") == CommandResult {
+    expect run_command("day.csv race.csv {each("", "--csv", "--by side")}") == CommandResult {
       exit_code: 1,
       stderr: "tack-cost: day.csv and race.csv overlap: both have the turn at time 128\n",
     }

@@ -62,6 +62,14 @@ fn main() -> u8 {
   // No list is made from headings that jump three times in 300 seconds.
   claim before ranking.rank(analyzed, _) { jumps.has_no_burst(analyzed) }
 
+  // Every log that's named is analyzed, and the list is made from just those analyses.
+  claim before pool.merge(analyses) {
+    analyses.size == pool.analyze.calls.size
+      and (every pool.analyze returned analysis { analyses.has(analysis) })
+      and last cli.read<Options> returned options
+      and analyses.map(analysis => analysis.name) == options.logs.map(log => Text(log.text()))
+  }
+
   // Each report is given the list just as it was ranked.
   claim before report.text(shown, listed) {
     last pool.merge(analyses) returned merged and analyses == shown and merged == listed
@@ -69,6 +77,23 @@ fn main() -> u8 {
 
   claim before report.spreadsheet(shown, listed) {
     last pool.merge(analyses) returned merged and analyses == shown and merged == listed
+  }
+
+  claim before comparison.compare(_, listed, _) {
+    last pool.merge returned merged and merged == listed
+  }
+
+  claim before comparison_report.text(_, shown) {
+    last comparison.compare returned compared and compared == shown
+  }
+
+  claim before comparison_report.spreadsheet(shown) {
+    last comparison.compare returned compared and compared == shown
+  }
+
+  // Nothing is printed if two logs share a turn.
+  claim before io.with_stdout(_) {
+    last pool.merge returned merged and overlaps.has_no_overlap(merged)
   }
 
   options = cli.read<Options>("tack-cost") catch e { return cli.report(e) }

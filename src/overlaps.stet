@@ -36,6 +36,12 @@ pub fn find(turns: [LoggedTurn]) -> (Size, Size)? {
 
   var first_with = Map<Readings, Size>()
   for at, logged in turns {
+    invariant every key, seen in first_with { seen < at and readings(turns[seen].onset) == key }
+    invariant every earlier in 0..at {
+      first_with.get(readings(turns[earlier].onset)) is some(seen)
+        and turns[seen].log_name == turns[earlier].log_name
+    }
+
     first = first_with.get_or_insert(readings(logged.onset), at)
     if turns[first].log_name != logged.log_name { return (first, at) }
   }

@@ -45,6 +45,13 @@ pub type Analysis {
 
 pub fn analyze(name: Str, log: [Sample], width: BandWidth) -> Analysis {
   claim result.turns.map(logged => logged.listing) == ranking.rank(log, width)
+  claim result.name == name and result.sample_count == log.size
+  claim every logged in result.turns {
+    maneuver = logged.listing.maneuver
+    logged.log_name == name
+      and logged.onset == log[maneuver.turn.start]
+      and logged.figures == Figures(log, maneuver)
+  }
 
   turns = ranking.rank(log, width).map(listing => LoggedTurn(name, log, listing))
   Analysis { name, sample_count: log.size, turns }
@@ -53,5 +60,10 @@ pub fn analyze(name: Str, log: [Sample], width: BandWidth) -> Analysis {
 // Ranks all the turns together. Those that aren't ranked, or that tie, stay in the order of their
 // logs, and then of time.
 pub fn merge(analyses: [Analysis]) -> List<LoggedTurn> {
+  // Each turn is listed once, with the figures and the section that it has in its own log.
+  claim is_permutation(result, analyses.flat_map(analysis => analysis.turns))
+  claim ranking.is_in_order_of_loss(result.map(logged => logged.listing))
+  claim ranking.keeps_sections_together(result.map(logged => logged.listing))
+
   analyses.flat_map(analysis => analysis.turns).sorted_by(logged => logged.listing.sort_key())
 }

@@ -77,7 +77,7 @@ pub fn Listing.sort_key(self) -> (Int, Int, Int, Int, Meters) {
 }
 
 // No turn is ranked above one in its band that lost less.
-spec fn is_in_order_of_loss(listings: [Listing]) -> Bool {
+pub spec fn is_in_order_of_loss(listings: [Listing]) -> Bool {
   every lower in 0..listings.size {
     every upper in 0..lower {
       if listings[upper].section is :ranked(_, _, _)
@@ -91,7 +91,7 @@ spec fn is_in_order_of_loss(listings: [Listing]) -> Bool {
 }
 
 // The report starts a new table, ranked from 1 again, wherever the section changes.
-spec fn keeps_sections_together(listings: [Listing]) -> Bool {
+pub spec fn keeps_sections_together(listings: [Listing]) -> Bool {
   every lower in 0..listings.size {
     every upper in 0..lower {
       if listings[upper].section == listings[lower].section {

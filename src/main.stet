@@ -135,7 +135,10 @@ fn main() -> u8 {
     report.text(analyses, turns)
   }
 
-  io.with_stdout(add => add(output)) catch e { return stop(3, "the output is incomplete: {e}") }
+  // A log's name may not be UTF-8, and CSV has it as given.
+  io.with_stdout(add => add(system.raw_name_bytes(output))) catch e {
+    return stop(3, "the output is incomplete: {e}")
+  }
 
   0
 }

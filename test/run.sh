@@ -27,3 +27,8 @@ code=0
 "$PROGRAM" day.csv > /dev/full 2> errors || code=$?
 test "$code" = 3
 grep -q 'the output is incomplete' errors
+
+# A name that isn't UTF-8 is still written as given.
+name=$(printf 'caf\351.csv')
+head -n 1201 day.csv > "$name"
+test "$("$PROGRAM" --by log --csv "$name" | LC_ALL=C grep -cF ",$name,1,")" = 1

@@ -32,3 +32,18 @@ grep -q 'the output is incomplete' errors
 name=$(printf 'caf\351.csv')
 head -n 1201 day.csv > "$name"
 test "$("$PROGRAM" --by log --csv "$name" | LC_ALL=C grep -cF ",$name,1,")" = 1
+
+# A second crew's whole day, at the same times in a little more wind.
+mkdir blue
+sed 's/,12$/,13/' day.csv > blue/day.csv
+"$PROGRAM" day.csv blue/day.csv > report
+test "$(head -n 1 report)" = "1,440 turns in 1,728,000 samples from 2 logs"
+"$PROGRAM" --by folder day.csv blue/day.csv > report
+grep -q '^\./  *720  12.0 .* 15.7m  15.7m  15.7m  benchmark$' report
+grep -q '^blue/  *720  13.0 .* 15.7m  15.7m  15.7m  too close to call$' report
+
+code=0
+"$PROGRAM" day.csv "$name" > report 2> errors || code=$?
+test "$code" = 1
+test ! -s report
+grep -q 'overlap: both have the turn at time 60.0' errors

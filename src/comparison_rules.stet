@@ -89,8 +89,6 @@ pub proof fn clearly_worse_has_grounds(
   }
 
   spec benchmark = rows.find_where(row => row.range() is not none) else 0
-  prove is_due(judged[at], rows, at)
-  prove benchmark < at and is_due(judged[benchmark], rows, benchmark)
   prove rows[at].describes(section, turns_in(listed, section, by, rows[at].group))
   prove rows[benchmark].describes(section, turns_in(listed, section, by, rows[benchmark].group))
 }

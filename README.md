@@ -1,7 +1,7 @@
 # What Each Tack Cost
 
-Finds a racing yacht's tacks and gybes in its instrument log, and ranks them by the distance that each
-lost before the boat regained speed.
+Finds a racing yacht's tacks and gybes in its instrument logs, and ranks them by the distance that each
+lost before the boat regained speed. It can also compare crews, days and sides.
 
     stet build -o tmp/tack-cost
     tmp/tack-cost examples/practice.csv
@@ -28,8 +28,47 @@ That log is simulated. Its report begins:
     tack  2027-01-07T13:04:40+13:00  port  12.3   7.09    4.02    40°  5s  -0.4m  10s   1.6m  21s   6.8m  8.0m
 
 `--band 2` makes the wind bands 2 knots wide, `--csv` prints the list for a spreadsheet, and `-` reads
-the log from standard input. The exit code is 1 for a damaged log, 2 for a wrong option or a file that
-can't be read, and 3 if output was lost.
+the log from standard input. The exit code is 1 for a damaged log or logs that overlap, 2 for a wrong
+option or a file that can't be read, and 3 if output was lost.
+
+## Several logs
+Give several logs, and their turns are ranked in one list, with a column for each turn's log. Each log
+is analyzed alone, so their times may overlap or come in any order. The first that's unreadable or
+damaged stops the run.
+
+So that no turn counts twice, the run also stops if turns in two logs begin swinging at samples with the
+same time and readings, as in two exports of the same sailing. Exports that were rounded or sampled
+differently can get past that.
+
+## Comparing
+`--by log`, `--by folder` or `--by side` prints a comparison in place of the list, and works with `--band`
+and `--csv`. With a folder of simulated logs for each of two crews:
+
+    tmp/tack-cost --by folder examples/red/*.csv examples/blue/*.csv
+
+That begins:
+
+    12 turns in 358 samples from 4 logs
+
+    Tacks in 10 to 15 knots
+    Group           Turns  Wind  Entry  Turning  Recovery  Loss   Low   High  Verdict
+    examples/blue/      6  12.5   0.0m    -0.4m      4.2m  3.7m  2.8m   4.6m  benchmark
+    examples/red/       5  11.0   0.0m     2.7m      6.4m  9.1m  6.6m  11.4m  clearly worse
+
+    Aborted turns
+    Group          Turns
+    examples/red/      1
+
+A folder is a log's name as given, up to its last `/`, and a side is the one that the turn was from. Wind,
+Loss and the phases are each a median, so the phases needn't add up. **Low** to **High** is the likely range
+of the median loss: what's left of n losses when n/2 − ¾√n of them, rounded down, are left out at each end.
+
+A group with under 5 turns has no range, and has "too few turns". Of the rest, the one that lost least is
+the **benchmark**. Another is "clearly worse" if its Low is above the benchmark's High, and otherwise it's
+"too close to call".
+
+The verdict is a rule of thumb. It doesn't allow for sea state, or for wind within a band, so look at the
+Wind column too, or try narrower bands.
 
 ## The log
 It's CSV with a header. Columns may be in any order and case, and others are ignored.
@@ -65,7 +104,7 @@ still look like an aborted turn.
 
 ## What's proved
 These hold for any samples that the reader keeps, which are proved to be in order of time, and for
-the list that's handed to the report. A gap is more than 5 seconds between samples.
+the list or the comparison that's handed to the report. A gap is more than 5 seconds between samples.
 
 **False headings** (src/jumps.stet)
 - No list is made if the samples that are kept have three jumps within 300 seconds. A log is only refused
@@ -115,8 +154,26 @@ kind, with its ends less than 15 seconds out. A turn is plain if all this is tru
 - A turn is ranked with its own kind, in the band that holds the mean wind speed before it, and never
   above one in that band that lost less.
 
+**Several logs** (src/pool.stet, src/overlaps.stet)
+- There's one analysis for each log that's named. The list has just their turns, each with the figures and
+  the section that it has in its own analysis, and the order above holds across logs.
+- No list or comparison is printed if turns in two logs begin swinging at samples with the same time and
+  readings, and only such a pair is ever found to overlap.
+
+**The comparison** (src/comparison_rules.stet, src/medians.stet)
+- Every listed turn is counted in exactly one row, that of its section and group, and no row is empty.
+- Only a ranked section's rows have figures. Those are the medians of the row's own turns, with halves to even,
+  and the rows go by Loss.
+- A row has a range just if it has 5 turns or more. It's the range that's described above, and holds the median loss.
+- Each verdict follows from the ranges as described above. So no group is called clearly worse unless it and
+  the benchmark each have 5 turns or more, and their ranges don't touch.
+
 ## What's only tested
-- Reading the log's values, and printing messages and the list, with its medians and other columns.
+- Reading the log's values, and printing messages, the list with its medians and other columns, and the
+  comparison with each verdict beside its row.
+- That each log's analysis is given the samples of that file alone.
+- Refusing a name that's given twice, and the exit codes.
+- Which group a turn is in, which the proofs take as given.
 - Dropping compass spikes and headings averaged across north. The proofs take any heading that's kept as true.
 - The mean of a run of headings or wind directions, which the proofs take as given.
 - That turns which aren't plain are found, such as aborted tacks, aborted gybes of 25° or more and turns
@@ -127,7 +184,7 @@ kind, with its ends less than 15 seconds out. A turn is plain if all this is tru
 - That the meters agree with hand calculation and with a ghost boat's dead reckoning, and that a crew
   that loses more speed never shows a smaller loss.
 - That moving north changes nothing in the analysis, and that a long gap makes two logs of one.
-- The order of the sections, and of equal losses.
+- The order of the sections, of equal losses, and of turns and groups that are set apart.
 - That the program finishes and doesn't crash. The proofs are about runs that finish.
 
 All the test logs are simulated.

@@ -1,7 +1,7 @@
 # Notes
 
 ## Open questions
-None.
+- What should `--recovery` do if the next turn starts in the added time? Running on would break rule 3, and a figure for less time would break rule 14. For now the recovery ends where that turn starts, and both turns are back to back.
 
 ## Rules that must always hold
 1. A wind shift without a change of heading never counts as a turn.
@@ -17,6 +17,9 @@ None.
 11. A turn has the same figures and section whichever other logs are given with it.
 12. Every listed turn is counted in exactly one row of the comparison, and only ranked turns affect its medians and ranges.
 13. No group is called clearly worse unless it and the benchmark each have 5 turns or more, and their ranges don't touch.
+14. No turn has a loss figure with a recovery shorter than `--recovery`.
+15. `--recovery` never changes which turns are found.
+16. Without `--recovery`, or with 0, no recovery has added time, so the option has no effect on any list or comparison.
 
 ## Other rules
 Reading
@@ -45,16 +48,24 @@ Finding turns
 Measuring
 - A span such as 20 or 90 seconds runs on to the first sample that's at least that far away.
 - In steady sailing the heading stays within 10° of its mean, and the wind within 20°. The speed is at least 1 knot and three quarters of its peak, and its two halves' means are within 5%.
-- Regained speed means boat speed, and not progress along the wind. So a boat that sails low to build speed isn't charged for staying low once the speed is back.
-- Holding 95% of the speed means having it at both ends of the 5 seconds, and on average. A dip that only starts after that isn't charged to the turn.
+- Regained speed means boat speed, and not progress along the wind. So a boat that sails low to build speed isn't charged for staying low once the speed is back, except in the time that `--recovery` adds.
+- Holding 95% of the speed means having it at both ends of the 5 seconds, and on average. A dip that only starts after that isn't charged to the turn, except in added time.
 - Progress is measured along the direction midway between the wind before the maneuver and after it, so that a small shift during the turn isn't credited to the crew. Gusts, leeway and current aren't allowed for.
 - Those winds are the means over the 20 seconds before the entry and the 20 after the recovery. The second stops short at a gap, the log's end or the next turn.
 - "The wind shifted" is only given as the reason if no other applies. A completed turn then goes with the other turns that have no figure, and an aborted or stalled one stays with the aborted turns.
-- A turn is back to back if it starts within 25 seconds of the end of the last maneuver, even with a gap between them, or if the next turn cuts off its recovery. It gets no figure. A recovery is cut off if the speed isn't regained, and the next turn starts within 5 seconds of its end. A turn that had fully recovered is still ranked.
+- A turn is back to back if it starts within 25 seconds of the end of the last maneuver, even with a gap between them, or if the next turn cuts off its recovery. It gets no figure. A recovery is cut off if the speed isn't regained, and the next turn starts within 5 seconds of its end, or if the next turn ends its added time early. A turn that had fully recovered is still ranked.
 - The entry starts at the last sample that's 5 seconds or more before the swing. If that's within 20 seconds of the last maneuver, the turn is back to back too.
 - An aborted turn gets a figure on the same terms as any other. If it's also back to back, it's listed as aborted.
 - There's no figure for a turn that starts over 70° from straight upwind or downwind, or that passes a beam reach before it has recovered, as at a mark.
 - Nor is there one if the log breaks off first, or the speed isn't back in 90 seconds. The recovery then ends where the boat settled, if it did.
+
+Longer recoveries
+- `--recovery SECONDS` is a whole number from 0 to 90, and 0 by default. Any other value is a wrong option.
+- If the speed is regained less than SECONDS after the turning ends, the recovery runs on to the first sample that's at least SECONDS after it. That's the added time, and includes that sample. The speed needn't be held in it. No other recovery has any.
+- Everything that depends on a recovery's end uses the new one: its seconds and meters, the loss, Lowest, the wind after it, and the next turn's entry and 25 seconds.
+- At the first sample of the added time that's past a beam reach, by the wind before the maneuver, the recovery ends with "went on to another leg". Exactly 90° isn't past. The speed was regained, so a turn that starts there or just after doesn't cut it off.
+- If a gap or the log's end comes before the time is up, the recovery ends at the last sample before it, with "the log breaks off".
+- If the next turn begins swinging before the time is up, the recovery ends there, and is cut off. If it begins at the very sample where the time is up, the recovery is whole.
 
 Listing
 - A turn's wind strength is the mean over the 20 seconds before its entry, to a tenth of a knot. 10.0 is in the band from 10 to 15.

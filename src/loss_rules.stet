@@ -10,7 +10,7 @@ pub spec fn Obstacle.applies(self, log: [Sample], maneuver: Maneuver) -> Bool {
         :back_to_back => maneuver.is_back_to_back
         :unsteady => not steady.is_steady_about(before, heading, wind)
         :reaching => apart(heading, maneuver.turn.kind.mark(wind)) > 70 * degree
-        :changed_course => maneuver.recovery is :changed_course
+        :changed_course => maneuver.recovery is :changed_course | :changed_course_late
         :not_regained => maneuver.recovery is :not_regained
         :log_breaks_off => maneuver.recovery is :cut_short
         :wind_shifted => apart(maneuver.wind_before, maneuver.wind_after) > 10 * degree

@@ -112,7 +112,7 @@ pub fn measure(log: [Sample], maneuver: Maneuver) -> Verdict {
     :regained if shift.abs() > max_wind_shift => :unmeasured(:wind_shifted)
     :regained => :measured(loss(log, maneuver, before))
     :not_regained => :unmeasured(:not_regained)
-    :changed_course => :unmeasured(:changed_course)
+    :changed_course | :changed_course_late => :unmeasured(:changed_course)
     :cut_short => :unmeasured(:log_breaks_off)  // Had a turn cut it short, it'd be back to back.
   }
 }

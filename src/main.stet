@@ -13,15 +13,19 @@ import ./samples
 
 // Ranks the tacks and gybes in a yacht's logs by the distance that each one lost.
 data Options {
-  logs: Logs,                   // CSV with time, heading, speed, wind_direction and wind_speed
-  band: ranking.BandWidth = 5,  // how wide each band of wind strength is
-  by: comparison.Grouping?,     // compare groups of turns, in place of the list
-  csv: Bool,                    // print the list or the comparison as CSV
+  logs: Logs,                     // CSV with time, heading, speed, wind_direction and wind_speed
+  band: ranking.BandWidth = 5,    // how wide each band of wind strength is
+  recovery: RecoverySeconds = 0,  // measure each recovery for at least this long
+  by: comparison.Grouping?,       // compare groups of turns, in place of the list
+  csv: Bool,                      // print the list or the comparison as CSV
 }
 
 type Logs = List<cli.FileOrDash> where it.size > 0
+type RecoverySeconds = Int where 0 <= it <= 90
 
-Options is cli.Cli { logs as "LOG", band as "--band KNOTS", by as "--by" }
+Options is cli.Cli {
+  logs as "LOG", band as "--band KNOTS", recovery as "--recovery SECONDS", by as "--by"
+}
 
 // Says what's missing from the log, since turns may be missing with it.
 fn warn(prefix: Str, contents: Contents) {
@@ -57,10 +61,10 @@ fn repeated_name(names: [Text]) -> Text? {
 
 fn main() -> u8 {
   // Some of the claims about the analysis rely on this.
-  claim before ranking.rank(analyzed, _) { samples.is_in_time_order(analyzed) }
+  claim before ranking.rank(analyzed, _, _) { samples.is_in_time_order(analyzed) }
 
   // No list is made from headings that jump three times in 300 seconds.
-  claim before ranking.rank(analyzed, _) { jumps.has_no_burst(analyzed) }
+  claim before ranking.rank(analyzed, _, _) { jumps.has_no_burst(analyzed) }
 
   // Every log that's named is analyzed, and the list is made from just those analyses.
   claim before pool.merge(analyses) {
@@ -113,7 +117,7 @@ fn main() -> u8 {
     // is.
     contents = log_file.parse(bytes.utf8_lossy()) catch e { return stop(1, "{prefix}{e}") }
     warn(prefix, contents)
-    analyses.push(pool.analyze(log.text(), contents.samples, options.band))
+    analyses.push(pool.analyze(log.text(), contents.samples, options.band, 1s * options.recovery))
   }
 
   turns = pool.merge(analyses)

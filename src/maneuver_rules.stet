@@ -10,10 +10,12 @@ pub spec fn Maneuver.closely_follows(self, log: [Sample], last_end: Int) -> Bool
       or log[@start].time - log[last_end].time < 20s)
 }
 
-// Whether the next turn began before the boat could regain its speed and hold it.
+// Whether the next turn began before the boat could regain its speed and hold it, or before the
+// added time was up.
 spec fn Maneuver.is_cut_off(self, log: [Sample], next: Turn?) -> Bool {
   @fits(log)
     and @recovery is not :regained
+    and @recovery is not :changed_course_late
     and next is some(later)
     and later.start <= reach_ahead(log, @end, 5s)
 }

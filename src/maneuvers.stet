@@ -14,8 +14,9 @@ const max_recovery = 90s
 const regained_percent = 95
 const hold_span = 5s
 
-// Why a recovery ended. It's cut short by the next turn, a gap or the end of the log.
-pub type Recovery = regained | not_regained | changed_course | cut_short
+// Why a recovery ended. It's cut short by the next turn, a gap or the end of the log. A boat that
+// changed course late had regained its speed first.
+pub type Recovery = regained | not_regained | changed_course | changed_course_late | cut_short
 
 // The entry is the samples `start..turn.start`, the turning `turn.start..turn.end`, and the
 // recovery `turn.end..end`. Each sample stands for the time until the next, so the one at `end`
@@ -49,8 +50,8 @@ pub fn lead_in(log: [Sample], start: Size) -> [Sample] {
   log[reach_back(log, start, steady.span)..=start]
 }
 
-// Where the recovery from `turn` ends, and why. `log` stops where the next turn starts.
-fn recover(log: [Sample], turn: Turn, before: [Sample]) -> (Size, Recovery) {
+// Where the boat regains its speed after `turn`, or else where the wait for that ends, and why.
+fn regain_speed(log: [Sample], turn: Turn, before: [Sample]) -> (Size, Recovery) {
   require turn.end < log.size
   claim turn.end <= result.0 < log.size
   claim has_no_gap(log, turn.end, result.0)
@@ -105,6 +106,34 @@ fn recover(log: [Sample], turn: Turn, before: [Sample]) -> (Size, Recovery) {
   )
 }
 
+// Where the recovery from `turn` ends, and why. `log` stops where the next turn starts.
+fn recover(
+  log: [Sample],
+  turn: Turn,
+  before: [Sample],
+  min_recovery: Duration,
+) -> (Size, Recovery) {
+  require turn.end < log.size
+  claim turn.end <= result.0 < log.size
+  claim has_no_gap(log, turn.end, result.0)
+
+  (end, recovery) = regain_speed(log, turn, before)
+  if recovery is not :regained or samples.duration(log[turn.end..=end]) >= min_recovery {
+    return (end, recovery)
+  }
+
+  wind = samples.mean_wind_direction(before)
+  limit = reach_ahead(log, turn.end, min_recovery)
+  for at in end..limit + 1 {
+    if turn.kind.off_axis(log[at].heading, wind).abs() > right_angle {
+      return (at, :changed_course_late)
+    }
+  }
+
+  is_time_up = samples.duration(log[turn.end..=limit]) >= min_recovery
+  (limit, if is_time_up { :regained } else { :cut_short })
+}
+
 // The log as far as the start of the next turn, if there is one.
 pub fn until(log: [Sample], next: Turn?) -> [Sample] {
   claim result.is_prefix_of(log) and result.size - 1 == (next?.start else (log.size - 1))
@@ -114,7 +143,13 @@ pub fn until(log: [Sample], next: Turn?) -> [Sample] {
 
 // Makes a maneuver from the samples between the end of the last one and the `next` turn. For the
 // first maneuver, `last_end` is 0.
-fn divide(log: [Sample], turn: Turn, last_end: Size, next: Turn?) -> Maneuver {
+fn divide(
+  log: [Sample],
+  turn: Turn,
+  last_end: Size,
+  next: Turn?,
+  min_recovery: Duration,
+) -> Maneuver {
   require last_end <= turn.start < turn.end < log.size
   require if next is some(later) { turn.end <= later.start < log.size }
   claim result.turn == turn and result.fits(log) and last_end <= result.start
@@ -128,11 +163,11 @@ fn divide(log: [Sample], turn: Turn, last_end: Size, next: Turn?) -> Maneuver {
   start = max(last_end, reach_back(log, turn.start, entry_span))
   until_next = until(log, next)
   before = lead_in(log, start)
-  (end, recovery) = recover(until_next, turn, before)
+  (end, recovery) = recover(until_next, turn, before, min_recovery)
   after = log[end..=reach_ahead(until_next, end, steady.span)]
   crowds_last = last_end > 0
     and min(log[start].time, log[turn.start].time - entry_span) - log[last_end].time < steady.span
-  crowds_next = recovery is not :regained
+  crowds_next = recovery is :not_regained | :changed_course | :cut_short
     and next is some(later)
     and later.start <= reach_ahead(log, end, hold_span)
   Maneuver {
@@ -146,7 +181,8 @@ fn divide(log: [Sample], turn: Turn, last_end: Size, next: Turn?) -> Maneuver {
   }
 }
 
-pub fn find(log: [Sample]) -> List<Maneuver> {
+// A recovery that regains its speed in less than `min_recovery` runs on until that's up.
+pub fn find(log: [Sample], min_recovery: Duration = 0s) -> List<Maneuver> {
   claim result.map(maneuver => maneuver.turn) == turns.find(log)
   claim every maneuver in result { maneuver.fits(log) }
   claim every maneuver in result { has_no_gap(log, maneuver.start, maneuver.end) }
@@ -218,7 +254,9 @@ pub fn find(log: [Sample]) -> List<Maneuver> {
     // A recovery never runs into the next turn.
     invariant if 0 < index < found.size { maneuvers[index - 1].end <= found[index].start }
 
-    maneuvers.push(divide(log, turn, maneuvers.last()?.end else 0, found.get(index + 1)))
+    maneuvers.push(
+      divide(log, turn, maneuvers.last()?.end else 0, found.get(index + 1), min_recovery)
+    )
   }
 
   maneuvers

@@ -43,8 +43,13 @@ pub type Analysis {
   pub readonly turns: List<LoggedTurn>,
 }
 
-pub fn analyze(name: Str, log: [Sample], width: BandWidth) -> Analysis {
-  claim result.turns.map(logged => logged.listing) == ranking.rank(log, width)
+pub fn analyze(
+  name: Str,
+  log: [Sample],
+  width: BandWidth,
+  min_recovery: Duration = 0s,
+) -> Analysis {
+  claim result.turns.map(logged => logged.listing) == ranking.rank(log, width, min_recovery)
   claim result.name == name and result.sample_count == log.size
   claim every logged in result.turns {
     maneuver = logged.listing.maneuver
@@ -53,7 +58,7 @@ pub fn analyze(name: Str, log: [Sample], width: BandWidth) -> Analysis {
       and logged.figures == Figures(log, maneuver)
   }
 
-  turns = ranking.rank(log, width).map(listing => LoggedTurn(name, log, listing))
+  turns = ranking.rank(log, width, min_recovery).map(listing => LoggedTurn(name, log, listing))
   Analysis { name, sample_count: log.size, turns }
 }
 

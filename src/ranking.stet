@@ -109,9 +109,9 @@ fn arrange(listings: [Listing]) -> List<Listing> {
   listings.sorted_by(listing => listing.sort_key())
 }
 
-pub fn rank(log: [Sample], width: BandWidth) -> List<Listing> {
-  claim is_permutation(result.map(listing => listing.maneuver), maneuvers.find(log))
-  claim every maneuver in maneuvers.find(log) {
+pub fn rank(log: [Sample], width: BandWidth, min_recovery: Duration = 0s) -> List<Listing> {
+  claim is_permutation(result.map(listing => listing.maneuver), maneuvers.find(log, min_recovery))
+  claim every maneuver in maneuvers.find(log, min_recovery) {
     any listing in result { listing.maneuver == maneuver }
   }
 
@@ -174,7 +174,7 @@ pub fn rank(log: [Sample], width: BandWidth) -> List<Listing> {
     samples.has_no_gap(log, first, maneuver.end)
   }
 
-  found = maneuvers.find(log)
+  found = maneuvers.find(log, min_recovery)
   listings = found.map(maneuver => Listing(log, maneuver, width))
   prove listings.map(listing => listing.maneuver) == found
   arrange(listings)

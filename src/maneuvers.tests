@@ -1,13 +1,17 @@
 import ./boat { Boat, knots }
 
-fn bounds(boat: Boat) -> List<(Int, Int, Int, Int)> {
-  find(boat.log)
+fn bounds(boat: Boat, min_recovery: Duration = 0s) -> List<(Int, Int, Int, Int)> {
+  find(boat.log, min_recovery)
     .map(each => (Int(each.start), Int(each.turn.start), Int(each.turn.end), Int(each.end)))
 }
 
-fn recoveries(boat: Boat) -> List<Recovery> { find(boat.log).map(each => each.recovery) }
+fn recoveries(boat: Boat, min_recovery: Duration = 0s) -> List<Recovery> {
+  find(boat.log, min_recovery).map(each => each.recovery)
+}
 
-fn back_to_back(boat: Boat) -> List<Bool> { find(boat.log).map(each => each.is_back_to_back) }
+fn back_to_back(boat: Boat, min_recovery: Duration = 0s) -> List<Bool> {
+  find(boat.log, min_recovery).map(each => each.is_back_to_back)
+}
 
 fn under_way() -> Boat {
   var boat = Boat {}
@@ -174,4 +178,80 @@ test "a gap cuts a recovery short, and the turn after it isn't back to back" {
 
   expect recoveries(boat) == [:cut_short, :regained]
   expect back_to_back(boat) == [false, false]
+}
+
+// The turning ends at 50 seconds, the speed is back at 68, and the boat has sailed on until 80.
+fn recovered() -> Boat {
+  var boat = under_way()
+  boat.maneuver(90.0)
+  boat.sail(10)
+  boat
+}
+
+test "only a recovery that's too short gets added time" {
+  (min_recovery, end) = each((17s, 68), (18s, 68), (19s, 69), (90s, 140))
+  var boat = recovered()
+  boat.sail(100)
+
+  expect bounds(boat, min_recovery) == [(35, 40, 50, end)]
+  expect recoveries(boat, min_recovery) == [:regained]
+}
+
+test "the next turn cuts off added time, unless that's just up" {
+  (min_recovery, recovery, is_cut_off) =
+    each((30s, Recovery.regained, false), (31s, Recovery.cut_short, true))
+  var boat = recovered()
+  boat.maneuver(-90.0)
+  boat.sail(30)
+
+  expect bounds(boat, min_recovery) is [(35, 40, 50, 80), (80, 80, 90, _)]
+  expect recoveries(boat, min_recovery) == [recovery, :regained]
+  expect back_to_back(boat, min_recovery) == [is_cut_off, true]
+}
+
+test "the next turn's 25 seconds start when the added time is up" {
+  (min_recovery, expected) = each((35s, false), (36s, true))
+  var boat = recovered()
+  boat.sail(30)
+  boat.maneuver(-90.0)
+  boat.sail(30)
+
+  expect back_to_back(boat, min_recovery) == [false, expected]
+}
+
+test "added time stops at a gap, and the turn after that doesn't cut it off" {
+  var boat = recovered()
+  boat.now += 5s
+  boat.maneuver(-90.0)
+  boat.sail(30)
+
+  expect bounds(boat, 40s)[0] == (35, 40, 50, 79)
+  expect recoveries(boat, 40s) == [:cut_short, :regained]
+  expect back_to_back(boat, 40s) == [false, true]
+}
+
+test "a beam reach counts up to the last sample of the added time, and only once it's passed" {
+  (min_recovery, end, recovery) = each(
+    (39s, 89, Recovery.regained),
+    (40s, 90, Recovery.changed_course_late),
+    (90s, 90, Recovery.changed_course_late),
+  )
+  var boat = recovered()
+  boat.sail(12, turn: 60.0)  // It's at 90° at 89 seconds.
+  boat.sail(10)
+
+  expect bounds(boat, min_recovery) == [(35, 40, 50, end)]
+  expect recoveries(boat, min_recovery) == [recovery]
+}
+
+test "a tack that had its speed back at a mark isn't cut off by a gybe just after" {
+  var boat = recovered()
+  boat.sail(51, turn: 45.9)
+  boat.sail(2)
+  boat.maneuver(130.0)
+  boat.sail(60)
+
+  expect bounds(boat, 90s) is [(35, 40, 50, 131), (131, 133, _, _)]
+  expect recoveries(boat, 90s)[0] == :changed_course_late
+  expect back_to_back(boat, 90s) == [false, true]
 }

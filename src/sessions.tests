@@ -3,7 +3,7 @@ import ./boat { Boat, track }
 import ./compass { degree }
 import ./jumps
 import ./log_file
-import ./maneuvers
+import ./maneuvers { Maneuver, Recovery }
 import ./pool
 import ./ranking
 import ./report
@@ -13,6 +13,7 @@ import ./spikes
 type Seconds = Int where 1 <= it <= 40
 type Degrees = Int where -200 <= it <= 200
 type Pace = Int where 0 <= it <= 50
+type RecoverySeconds = Int where 0 <= it <= 90
 
 type Step =
   | hold(Seconds)
@@ -129,12 +130,9 @@ test "the shortest gap costs a turn its figure, from the steady sailing to the e
   }
 }
 
-test "a loss is the lead of a ghost boat that sailed on" (steps: List<Step>, seed: Int) {
-  // Few generated turns can be measured, so each session begins with two that can.
-  warm_up: List<Step> = [:cross_wind, :hold(20), :cross_wind, :hold(20), :silence(40)]
-  log = sail(warm_up + steps).log_at_sea(seed)
+fn expect_ghost_leads(log: [Sample], min_recovery: Duration) {
   positions = track(log)
-  listings = ranking.rank(log, 5)
+  listings = ranking.rank(log, 5, min_recovery)
   expect listings.count(listing => listing.verdict is :measured(_)) >= 2
   for listing in listings {
     :measured(loss) = listing.verdict else continue
@@ -153,6 +151,69 @@ test "a loss is the lead of a ghost boat that sailed on" (steps: List<Step>, see
 
     // The sailing that the ghost copies is no part of another maneuver.
     expect not listings.any(other => first < other.maneuver.end <= maneuver.start)
+  }
+}
+
+test "a loss is the lead of a ghost boat that sailed on" (steps: List<Step>, seed: Int) {
+  // Few generated turns can be measured, so each session begins with two that can.
+  warm_up: List<Step> = [:cross_wind, :hold(20), :cross_wind, :hold(20), :silence(40)]
+
+  expect_ghost_leads(sail(warm_up + steps).log_at_sea(seed), 0s)
+}
+
+test "so is a loss over a longer recovery" (
+  steps: List<Step>,
+  seed: Int,
+  seconds: RecoverySeconds,
+) {
+  long_leg: List<Step> = [:cross_wind, :hold(40), :hold(40), :silence(40)]
+
+  expect_ghost_leads(sail(long_leg + long_leg + steps).log_at_sea(seed), 1s * seconds)
+}
+
+// A plain model of added time, which goes on a sample at a time from the usual end of a recovery.
+fn run_on(
+  log: [Sample],
+  usual: Maneuver,
+  next_start: Size?,
+  min_recovery: Duration,
+) -> (Size, Recovery) {
+  if usual.recovery is not :regained { return (usual.end, usual.recovery) }
+  var end = usual.end
+  while log[end].time - log[usual.turn.end].time < min_recovery {
+    if end == next_start or end + 1 == log.size or log[end + 1].time - log[end].time > 5s {
+      return (end, :cut_short)
+    }
+
+    end += 1
+    past_beam = compass.rotation(usual.wind_before, log[end].heading).abs() - 90 * degree
+    is_on_new_leg = if usual.turn.kind is :tack { past_beam > 0 } else { past_beam < 0 }
+    if is_on_new_leg { return (end, :changed_course_late) }
+  }
+
+  (end, :regained)
+}
+
+test "longer recoveries follow the same turns, and end where a plain model's do" (
+  steps: List<Step>,
+  seconds: RecoverySeconds,
+) {
+  interval = each(1, 4)
+  log = sail([Step.cross_wind, Step.hold(10)] + steps).log
+    .filter(sample => sample.time.seconds() % interval == 0)
+  usual = maneuvers.find(log)
+  longer = maneuvers.find(log, 1s * seconds)
+
+  expect longer.map(maneuver => maneuver.turn) == usual.map(maneuver => maneuver.turn)
+  for index, maneuver in longer {
+    if maneuver.start == usual[index].start {
+      expect (maneuver.end, maneuver.recovery)
+        == run_on(log, usual[index], usual.get(index + 1)?.turn.start, 1s * seconds)
+    } else {
+      // The maneuver before reaches its entry, so it has another speed to regain.
+      expect max(maneuver.start, usual[index].start)
+        == max(longer[index - 1].end, usual[index - 1].end)
+    }
   }
 }
 

@@ -66,6 +66,11 @@ fn main() -> u8 {
   // No list is made from headings that jump three times in 300 seconds.
   claim before ranking.rank(analyzed, _, _) { jumps.has_no_burst(analyzed) }
 
+  // Every log's recoveries are given the time that was asked for.
+  claim before pool.analyze(_, _, _, min_recovery) {
+    last cli.read<Options> returned options and min_recovery == 1s * options.recovery
+  }
+
   // Every log that's named is analyzed, and the list is made from just those analyses.
   claim before pool.merge(analyses) {
     analyses.size == pool.analyze.calls.size

@@ -40,7 +40,8 @@ pub spec fn recovers_at(log: [Sample], turn: Turn, at: Int, speed: Knots, wind: 
     }
 }
 
-// A recovery counts as regained just when the boat recovers, and then ends at the first chance.
+// Before any time is added, a recovery counts as regained just when the boat recovers, and then
+// ends at the first chance.
 pub spec fn is_judged_rightly(
   log: [Sample],
   turn: Turn,
@@ -57,14 +58,62 @@ pub spec fn is_judged_rightly(
   }
 }
 
+// From `back`, where the speed is regained, the recovery runs on until `min_recovery` is up. It
+// stops at the first sample past a beam reach, and at a gap or the end of `log`.
+spec fn runs_on_rightly(
+  log: [Sample],
+  turn: Turn,
+  back: Int,
+  end: Int,
+  recovery: Recovery,
+  wind: Bearing,
+  min_recovery: Duration,
+) -> Bool {
+  if not turn.end <= back <= end < log.size { return false }
+  due = max(back, reach_ahead(log, turn.end, min_recovery))
+  goal = turn.kind.mark(wind)
+  (every at in back..end { apart(log[at].heading, goal) <= 90 * degree })
+    and if apart(log[end].heading, goal) > 90 * degree {
+      end <= due and recovery is :changed_course_late
+    } else if log[end].time - log[turn.end].time >= min_recovery {
+      end == due and recovery is :regained
+    } else {
+      end == due and recovery is :cut_short
+    }
+}
+
+// Either the boat recovers and runs on from its first chance, or it never recovers.
+spec fn ends_rightly(
+  log: [Sample],
+  turn: Turn,
+  end: Int,
+  recovery: Recovery,
+  speed: Knots,
+  wind: Bearing,
+  min_recovery: Duration,
+) -> Bool {
+  (any back in turn.end..=end {
+    is_judged_rightly(log, turn, back, :regained, speed, wind)
+      and runs_on_rightly(log, turn, back, end, recovery, wind, min_recovery)
+  })
+    or (recovery is :not_regained | :changed_course | :cut_short
+      and is_judged_rightly(log, turn, end, recovery, speed, wind))
+}
+
 // The entry takes 5 seconds if there's room. The recovery is judged against the sailing before it.
-pub spec fn Maneuver.has_right_phases(self, log: [Sample], last_end: Int, next: Turn?) -> Bool {
+pub spec fn Maneuver.has_right_phases(
+  self,
+  log: [Sample],
+  last_end: Int,
+  next: Turn?,
+  min_recovery: Duration,
+) -> Bool {
   @fits(log)
     and (if next is some(later) { later.start < log.size })
     and @start == max(last_end, reach_back(log, @turn.start, 5s))
     and if samples.mean_speed(lead_in(log, @start)) returns speed {
       if samples.mean_wind_direction(lead_in(log, @start)) returns wind {
-        is_judged_rightly(until(log, next), @turn, @end, @recovery, speed, wind)
+        ends_rightly(until(log, next), @turn, @end, @recovery, speed, wind, min_recovery)
       }
     }
 }

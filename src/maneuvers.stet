@@ -116,6 +116,24 @@ fn recover(
   require turn.end < log.size
   claim turn.end <= result.0 < log.size
   claim has_no_gap(log, turn.end, result.0)
+  claim if result.1 is :regained { log[result.0].time - log[turn.end].time >= min_recovery }
+  claim if samples.is_in_time_order(log) {
+    ends_rightly(
+      log,
+      turn,
+      result.0,
+      result.1,
+      samples.mean_speed(before),
+      samples.mean_wind_direction(before),
+      min_recovery,
+    )
+  }
+
+  // No time is added unless some is asked for, and the speed is regained.
+  claim if samples.is_in_time_order(log) {
+    usual = regain_speed(log, turn, before)
+    if min_recovery == 0s or usual.1 is not :regained { result == usual }
+  }
 
   (end, recovery) = regain_speed(log, turn, before)
   if recovery is not :regained or samples.duration(log[turn.end..=end]) >= min_recovery {
@@ -125,6 +143,10 @@ fn recover(
   wind = samples.mean_wind_direction(before)
   limit = reach_ahead(log, turn.end, min_recovery)
   for at in end..limit + 1 {
+    invariant every earlier in end..at {
+      apart(log[earlier].heading, turn.kind.mark(wind)) <= right_angle
+    }
+
     if turn.kind.off_axis(log[at].heading, wind).abs() > right_angle {
       return (at, :changed_course_late)
     }
@@ -155,7 +177,14 @@ fn divide(
   claim result.turn == turn and result.fits(log) and last_end <= result.start
   claim if next is some(later) { result.end <= later.start }
   claim has_no_gap(log, result.start, turn.start) and has_no_gap(log, turn.end, result.end)
-  claim if samples.is_in_time_order(log) { result.has_right_phases(log, last_end, next) }
+  claim if samples.is_in_time_order(log) {
+    result.has_right_phases(log, last_end, next, min_recovery)
+  }
+
+  claim if result.recovery is :regained {
+    log[result.end].time - log[turn.end].time >= min_recovery
+  }
+
   claim result.has_mean_winds(log, next)
   claim result.is_back_to_back
     == ((last_end > 0 and result.closely_follows(log, last_end)) or result.is_cut_off(log, next))
@@ -186,6 +215,11 @@ pub fn find(log: [Sample], min_recovery: Duration = 0s) -> List<Maneuver> {
   claim result.map(maneuver => maneuver.turn) == turns.find(log)
   claim every maneuver in result { maneuver.fits(log) }
   claim every maneuver in result { has_no_gap(log, maneuver.start, maneuver.end) }
+  claim every maneuver in result {
+    if maneuver.recovery is :regained {
+      log[maneuver.end].time - log[maneuver.turn.end].time >= min_recovery
+    }
+  }
 
   // No sample belongs to two maneuvers.
   claim every a in 0..result.size {
@@ -200,7 +234,7 @@ pub fn find(log: [Sample], min_recovery: Duration = 0s) -> List<Maneuver> {
   claim every index, maneuver in result {
     last_end = if index > 0 { result[index - 1].end } else { 0 }
     if samples.is_in_time_order(log) {
-      maneuver.has_right_phases(log, last_end, result.get(index + 1)?.turn)
+      maneuver.has_right_phases(log, last_end, result.get(index + 1)?.turn, min_recovery)
     }
   }
 
@@ -245,7 +279,7 @@ pub fn find(log: [Sample], min_recovery: Duration = 0s) -> List<Maneuver> {
     invariant every at in 0..index {
       last_end = if at > 0 { maneuvers[at - 1].end } else { 0 }
       if samples.is_in_time_order(log) {
-        maneuvers[at].has_right_phases(log, last_end, found.get(at + 1))
+        maneuvers[at].has_right_phases(log, last_end, found.get(at + 1), min_recovery)
       }
     }
 

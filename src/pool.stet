@@ -58,6 +58,10 @@ pub fn analyze(
       and logged.figures == Figures(log, maneuver)
   }
 
+  claim every logged in result.turns {
+    if logged.listing.verdict is :measured(_) { logged.figures.recovery >= min_recovery }
+  }
+
   turns = ranking.rank(log, width, min_recovery).map(listing => LoggedTurn(name, log, listing))
   Analysis { name, sample_count: log.size, turns }
 }

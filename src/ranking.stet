@@ -164,6 +164,14 @@ pub fn rank(log: [Sample], width: BandWidth, min_recovery: Duration = 0s) -> Lis
     }
   }
 
+  // No turn has a figure with a recovery that's shorter than was asked for.
+  claim every listing in result {
+    maneuver = listing.maneuver
+    if listing.verdict is :measured(_) {
+      log[maneuver.end].time - log[maneuver.turn.end].time >= min_recovery
+    }
+  }
+
   // No aborted gybe is listed with an angle under 25°.
   claim every listing in result { not listing.maneuver.turn.is_only_a_yaw(log) }
 
@@ -181,12 +189,18 @@ pub fn rank(log: [Sample], width: BandWidth, min_recovery: Duration = 0s) -> Lis
 }
 
 // A turn has a figure if it's clear of the one before, follows steady sailing upwind or downwind,
-// has its speed back `at` some sample, and the wind has shifted by 10° at most. If it was
-// completed, it's ranked.
-pub proof fn a_good_turn_is_measured(log: [Sample], width: BandWidth, index: Size, at: Size) {
+// has its speed back `at` some sample, stays on its leg until `min_recovery` is up, and the wind
+// has shifted by 10° at most. If it was completed, it's ranked.
+pub proof fn a_good_turn_is_measured(
+  log: [Sample],
+  width: BandWidth,
+  min_recovery: Duration,
+  index: Size,
+  at: Size,
+) {
   require samples.is_in_time_order(log)
 
-  spec found = maneuvers.find(log)
+  spec found = maneuvers.find(log, min_recovery)
 
   require index < found.size
 
@@ -196,14 +210,20 @@ pub proof fn a_good_turn_is_measured(log: [Sample], width: BandWidth, index: Siz
   spec wind = samples.mean_wind_direction(before)
   spec until_next = maneuvers.until(log, found.get(index + 1)?.turn)
   spec after = log[maneuver.end..=samples.reach_ahead(until_next, maneuver.end, 20s)]
+  spec time_up = samples.reach_ahead(until_next, maneuver.turn.end, min_recovery)
 
   require index == 0 or not maneuver.closely_follows(log, found[index - 1].end)
   require steady.is_steady_about(before, heading, wind)
   require apart(heading, maneuver.turn.kind.mark(wind)) <= 70 * degree
   require maneuvers.recovers_at(until_next, maneuver.turn, at, samples.mean_speed(before), wind)
+  require log[time_up].time - log[maneuver.turn.end].time >= min_recovery
+  require every each in maneuver.turn.end..=time_up {
+    apart(log[each].heading, maneuver.turn.kind.mark(wind)) <= 90 * degree
+  }
+
   require apart(wind, samples.mean_wind_direction(after)) <= 10 * degree
 
-  claim if rank(log, width) returns listings {
+  claim if rank(log, width, min_recovery) returns listings {
     any listing in listings {
       listing.maneuver == maneuver
         and listing.verdict is :measured(_)
@@ -215,14 +235,20 @@ pub proof fn a_good_turn_is_measured(log: [Sample], width: BandWidth, index: Siz
     log,
     if index > 0 { found[index - 1].end } else { 0 },
     found.get(index + 1)?.turn,
+    min_recovery,
   )
   prove maneuver.recovery is :regained
   prove not maneuver.is_back_to_back
 }
 
 // A turn has no figure or rank if the mean winds before and after it are over 10° apart.
-pub proof fn a_wind_shift_leaves_no_figure(log: [Sample], width: BandWidth, index: Size) {
-  spec found = maneuvers.find(log)
+pub proof fn a_wind_shift_leaves_no_figure(
+  log: [Sample],
+  width: BandWidth,
+  min_recovery: Duration,
+  index: Size,
+) {
+  spec found = maneuvers.find(log, min_recovery)
 
   require index < found.size
 
@@ -234,7 +260,7 @@ pub proof fn a_wind_shift_leaves_no_figure(log: [Sample], width: BandWidth, inde
   require apart(samples.mean_wind_direction(before), samples.mean_wind_direction(after))
     > 10 * degree
 
-  claim every listing in rank(log, width) {
+  claim every listing in rank(log, width, min_recovery) {
     if listing.maneuver == maneuver {
       listing.verdict is :unmeasured(_) and listing.section is not :ranked(_, _, _)
     }

@@ -31,6 +31,25 @@ That log is simulated. Its report begins:
 the log from standard input. The exit code is 1 for a damaged log or logs that overlap, 2 for a wrong
 option or a file that can't be read, and 3 if output was lost.
 
+## Longer recoveries
+A recovery normally ends when the speed is back. A crew that comes out of a tack low gets its speed back
+early, and isn't charged for the ground that it goes on losing. So when crews come out of their turns at
+different angles, measure them all for the same time:
+
+    tmp/tack-cost --recovery 40 examples/practice.csv
+
+A recovery that regains its speed in under 40 seconds then runs on to the first sample that's at least 40
+seconds after the turning ends, whatever the speed does meanwhile. Any other ends as usual. The option takes
+a whole number from 0, the default, to 90. It covers tacks, gybes and aborted turns, and works with several
+logs and with the other options.
+
+A longer recovery lets more of the gusts and lulls into each figure, so ask for no more time than the crews
+need to get back on course. It can also leave fewer turns with a figure:
+- A turn has none if the boat passes a beam reach in the added time, or the log ends or has a gap in it.
+- If the next turn starts before the time is up, the recovery ends there, and both are back to back.
+- A turn that starts within 25 seconds of the new end is back to back too. So with `--recovery 40`, leave
+  at least 65 seconds between finishing one turn and starting the next.
+
 ## Several logs
 Give several logs, and their turns are ranked in one list, with a column for each turn's log. Each log
 is analyzed alone, so their times may overlap or come in any order. The first that's unreadable or
@@ -90,9 +109,10 @@ may be listed as turns.
 
 ## How a turn is measured
 The **entry** is the 5 seconds before the heading swings, and **turning** lasts while it does.
-**Recovery** lasts until the boat is back to 95% of its speed, and holds that for 5 seconds. The
-**loss** is how much further upwind (downwind, for a gybe) the boat would have been by then, had it
-carried on as in the 20 steady seconds before the entry. [NOTES.md](NOTES.md) has the finer rules.
+**Recovery** lasts until the boat is back to 95% of its speed, and holds that for 5 seconds, or for
+longer with `--recovery`. The **loss** is how much further upwind (downwind, for a gybe) the boat would
+have been by then, had it carried on as in the 20 steady seconds before the entry. [NOTES.md](NOTES.md)
+has the finer rules.
 
 A loss is measured along the direction midway between the mean winds before and after the maneuver.
 If those differ by more than 10°, the turn gets no figure, and the reason is "the wind shifted". A wind
@@ -131,19 +151,23 @@ kind, with its ends less than 15 seconds out. A turn is plain if all this is tru
 - No sample belongs to two maneuvers, though one may end at the moment that the next begins. Each
   maneuver's phases are in order.
 - There's no gap in a maneuver, in the sailing that it's compared with, or in the wind that's averaged for it.
-- The entry reaches back 5 seconds, unless a gap, the log's start or the last maneuver is nearer. A
-  recovery that regains its speed ends as soon as it has.
+- The entry reaches back 5 seconds, unless a gap, the log's start or the last maneuver is nearer.
+- A recovery that regains its speed ends as soon as it has, and the `--recovery` seconds are up. Only a beam
+  reach, a gap, the log's end or the next turn ends the added time sooner.
+- No time is added with `--recovery 0`, or to a recovery that doesn't regain its speed.
+- The same turns are found whatever `--recovery` is.
 - A turn is back to back just when NOTES.md says. So one that starts within 25 seconds of the end of any
   earlier maneuver has no figure and isn't ranked.
 
 **Losses** (src/loss_rules.stet)
 - A turn only has a loss figure if its entry follows 20 seconds with no gap, at 1 knot or more, in which
   headings differ by at most 20°, wind directions by 40° and speeds by a quarter.
+- No turn has a figure with a recovery that's shorter than `--recovery`.
 - No turn has a figure or a rank if the mean winds before and after it are more than 10° apart. That's only
   given as the reason if no other applies.
 - A turn that's found does get a figure if it's clear of the one before, follows steady sailing within 70°
-  of upwind (downwind, for a gybe), and regains its speed in 90 seconds, before any gap, beam reach or
-  next turn, and those winds are at most 10° apart. If it was completed, it's then ranked.
+  of upwind (downwind, for a gybe), regains its speed in 90 seconds and sails out any added time, both before
+  any gap, beam reach or next turn, and those winds are at most 10° apart. If it was completed, it's then ranked.
 - At the end of each phase, the loss so far is the progress that the steady sailing would have made, less
   the boat's, rounded to 0.1 m. It's measured along the mean of the winds before and after. That proves
   which floating-point formula is used, but not how accurate it is.
@@ -172,7 +196,7 @@ kind, with its ends less than 15 seconds out. A turn is plain if all this is tru
 - Reading the log's values, and printing messages, the list with its medians and other columns, and the
   comparison with each verdict beside its row.
 - That each log's analysis is given the samples of that file alone.
-- Refusing a name that's given twice, and the exit codes.
+- Reading the options and their defaults, refusing a name that's given twice, and the exit codes.
 - Which group a turn is in, which the proofs take as given.
 - Dropping compass spikes and headings averaged across north. The proofs take any heading that's kept as true.
 - The mean of a run of headings or wind directions, which the proofs take as given.
@@ -180,7 +204,7 @@ kind, with its ends less than 15 seconds out. A turn is plain if all this is tru
   in quick succession, and where their turning begins and ends.
 - That a turn with a pause in it is found only once.
 - That a recovery outlasts the dip in speed.
-- Where a failed recovery ends, and which reason is shown for it.
+- Where a recovery ends if the speed isn't regained, and which reason is shown for it.
 - That the meters agree with hand calculation and with a ghost boat's dead reckoning, and that a crew
   that loses more speed never shows a smaller loss.
 - That moving north changes nothing in the analysis, and that a long gap makes two logs of one.

@@ -18,6 +18,15 @@ awk 'BEGIN {
 test "$(head -n 1 report)" = "720 turns in 864,000 samples"
 test "$(grep -c '90°.* 15.7m$' report)" = 720
 
+# The tacks are 110 seconds apart, so 85 is the longest recovery that leaves 25 before the next.
+# The log ends 49.9 seconds after the last.
+"$PROGRAM" --recovery 85 day.csv > report
+test "$(grep -c '90°.* 85s  14.6m  15.9m$' report)" = 719
+grep -q '^tack  86340.0 .* the log breaks off$' report
+"$PROGRAM" --recovery 90 --csv day.csv > report
+test "$(grep -c '^Back-to-back turns,.*,5,10,90,' report)" = 718
+grep -q '^Back-to-back turns,,86340.0,.*,5,10,49.9,' report
+
 code=0
 "$PROGRAM" missing.csv 2> errors || code=$?
 test "$code" = 2

@@ -117,18 +117,20 @@ has the finer rules.
 A loss is measured along the direction midway between the mean winds before and after the maneuver.
 If those differ by more than 10°, the turn gets no figure, and the reason is "the wind shifted". A wind
 instrument that reads over 10° differently on each tack looks the same as a shift. Within that
-limit a shift can still move a figure, by about a meter for each degree between the two means.
+limit a shift can still move a figure. For a tack at 8 knots, each degree between the two means can be
+worth about a meter, or 2 m with `--recovery 40`, or 4.5 m with `--recovery 90`.
 
 Waves yaw a boat on a run, so an aborted gybe of under 25° isn't counted as a turn. A bigger yaw can
 still look like an aborted turn.
 
 ## What's proved
-These hold for any samples that the reader keeps, which are proved to be in order of time, and for
-the list or the comparison that's handed to the report. A gap is more than 5 seconds between samples.
+The proofs cover the work between reading a log and printing the result. They take every reading that's
+kept as true, so a false one can still make a false turn or figure. The samples that are kept are proved
+to be in order of time. A gap is more than 5 seconds between two of them.
 
 **False headings** (src/jumps.stet)
-- No list is made if the samples that are kept have three jumps within 300 seconds. A log is only refused
-  for its jumps if it has such a three, and the time that's blamed is that of the earliest three's first.
+- No list is made if the headings that are kept jump by over 120° three times within 300 seconds. No other
+  log is refused for its jumps, and the time that's given is where the first such run of jumps begins.
 
 **What counts as a turn** (src/turn_rules.stet). Here the wind is its mean over 10 seconds.
 - In every turn the heading swings by 15°, plus 1° for each second of the swing. So whatever the wind
@@ -145,19 +147,22 @@ the list or the comparison that's handed to the report. A gap is more than 5 sec
 kind, with its ends less than 15 seconds out. A turn is plain if all this is true, with no gap:
 - The boat's headings differ by less than 15° for 30 seconds before it (or since the log began), and for 30 after.
 - It turns at 2° a second or more, between courses over 30° from upwind, or over 20° from downwind, and at most 80°.
-- The wind stays within 10° of one direction, from which those angles are measured.
+- The wind's mean over 10 seconds stays within 10° of one direction, from which those angles are measured.
 
 **Maneuvers** (src/maneuver_rules.stet)
 - No sample belongs to two maneuvers, though one may end at the moment that the next begins. Each
   maneuver's phases are in order.
 - There's no gap in a maneuver, in the sailing that it's compared with, or in the wind that's averaged for it.
 - The entry reaches back 5 seconds, unless a gap, the log's start or the last maneuver is nearer.
-- A recovery that regains its speed ends as soon as it has, and the `--recovery` seconds are up. Only a beam
-  reach, a gap, the log's end or the next turn ends the added time sooner.
-- No time is added with `--recovery 0`, or to a recovery that doesn't regain its speed.
+- If the speed is regained, the recovery ends then or when the `--recovery` seconds are up, whichever is
+  later. So 0 adds no time. Only a beam reach, a gap, the log's end or the next turn cuts the added time short.
 - The same turns are found whatever `--recovery` is.
-- A turn is back to back just when NOTES.md says. So one that starts within 25 seconds of the end of any
-  earlier maneuver has no figure and isn't ranked.
+- A turn is back to back, with no figure or rank, if it starts within 25 seconds of the end of an earlier
+  maneuver. Otherwise it's back to back only in the cases that NOTES.md gives, as when the next turn cuts
+  off its recovery.
+
+Where a recovery ends if the speed isn't regained is only tested. It can end too early, and then a turn that
+starts before the speed is back may still be ranked (bug 1 in [REVIEWS.md](REVIEWS.md)).
 
 **Losses** (src/loss_rules.stet)
 - A turn only has a loss figure if its entry follows 20 seconds with no gap, at 1 knot or more, in which
@@ -165,9 +170,11 @@ kind, with its ends less than 15 seconds out. A turn is plain if all this is tru
 - No turn has a figure with a recovery that's shorter than `--recovery`.
 - No turn has a figure or a rank if the mean winds before and after it are more than 10° apart. That's only
   given as the reason if no other applies.
-- A turn that's found does get a figure if it's clear of the one before, follows steady sailing within 70°
-  of upwind (downwind, for a gybe), regains its speed in 90 seconds and sails out any added time, both before
-  any gap, beam reach or next turn, and those winds are at most 10° apart. If it was completed, it's then ranked.
+- A turn that's found does get a figure, and is ranked if it was completed, when all this is true:
+  - It isn't back to back with the one before.
+  - It follows steady sailing, as NOTES.md defines it, within 70° of upwind (downwind, for a gybe).
+  - It regains its speed in 90 seconds, and sails out any added time, before any gap, beam reach or next turn.
+  - The mean winds before and after it are at most 10° apart.
 - At the end of each phase, the loss so far is the progress that the steady sailing would have made, less
   the boat's, rounded to 0.1 m. It's measured along the mean of the winds before and after. That proves
   which floating-point formula is used, but not how accurate it is.
@@ -198,13 +205,15 @@ kind, with its ends less than 15 seconds out. A turn is plain if all this is tru
 - That each log's analysis is given the samples of that file alone.
 - Reading the options and their defaults, refusing a name that's given twice, and the exit codes.
 - Which group a turn is in, which the proofs take as given.
-- Dropping compass spikes and headings averaged across north. The proofs take any heading that's kept as true.
+- Dropping compass spikes and headings averaged across north.
 - The mean of a run of headings or wind directions, which the proofs take as given.
 - That turns which aren't plain are found, such as aborted tacks, aborted gybes of 25° or more and turns
   in quick succession, and where their turning begins and ends.
 - That a turn with a pause in it is found only once.
+- That a yaw through dead downwind isn't listed as a completed gybe. Some are (bug 2 in REVIEWS.md).
 - That a recovery outlasts the dip in speed.
-- Where a recovery ends if the speed isn't regained, and which reason is shown for it.
+- Where a recovery ends if the speed isn't regained, that `--recovery` doesn't move that end, and which
+  reason is shown for it.
 - That the meters agree with hand calculation and with a ghost boat's dead reckoning, and that a crew
   that loses more speed never shows a smaller loss.
 - That moving north changes nothing in the analysis, and that a long gap makes two logs of one.

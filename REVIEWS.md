@@ -82,3 +82,71 @@ These follow the written rules, or fall where there are none, but could mislead 
   a spreadsheet's days are read as seconds. If there's both `speed` and `bsp`, `speed` is used, though it may be the GPS's.
 - **The open question in NOTES.md.** Two standard tacks with 50 seconds between them are both ranked, but with
   `--recovery 60` neither has a figure.
+
+## 2027-01-08, a second review, at 973c29a
+This looked where the first didn't, on the built program, with simulated logs:
+- Waves together with wind shifts, slow tacks and deep gybes, in about 4,000 generated logs.
+- Long spells head to wind or dead downwind, a tack onto a reach, and double penalty circles sampled every 0.1 to 5 seconds.
+- Faulty instruments: a noisy compass, a wind that's damped, offset or averaged across north, and a speed that
+  sticks or reads differently on each tack. Damping of up to 6 seconds moved a figure by under a meter.
+- Quotes in a column that isn't used.
+- Awkward hours at 10 to 100 Hz, such as lying at anchor or never settling. The slowest took 6 seconds, and none crashed.
+
+### Bugs, worst first
+The numbers go on from the first review's, whose bugs 1 and 2 are still open.
+
+**4. In waves on a run, a wind shift is listed as a completed gybe, and can be ranked.**
+The boat holds 172° at 8 knots throughout, yawing 9° each way, and the wind backs by `s` degrees at time 100:
+
+    awk -v s=10 'BEGIN { print "time,hdg,bsp,twd,tws"; split("172 181 172 163", h)
+      for (t = 0; t < 203; t++) print t "," h[t % 4 + 1] ",8," (t < 100 ? 0 : -s) ",12" }' | tmp/main -
+
+- Right: no turns, as with `s=0`, which has the very same headings. The boat never changes course, and SPEC.md says
+  that a wind shift without a change of heading never counts as a turn. The owner has ruled that a yaw on a run is
+  no turn, though it does move the compass.
+- The program ranks a completed gybe at time 95 with a loss of 0.0m, which beats any real gybe that lost ground.
+  This is far from any gap or end of the log, so it isn't bug 2.
+- The slower waves of the sixth case in examples.jsonl give a gybe too, with no figure, for a shift of 9° to 20°.
+  So do irregular waves: of 50 ten-minute runs at 172° with yaws of about 4° (rms), 9 had a completed gybe in a wind
+  that wandered by 5° (rms). None had one in a steady wind.
+
+**5. A boat that lies head to wind for minutes is ranked as making one tack, if its bow swings meanwhile.**
+This one luffs at time 60, lies there for five minutes swinging `y` degrees each way, and then sails off on port:
+
+    awk -v y=15 'BEGIN { print "time,hdg,bsp,twd,tws"; v = 6
+      for (t = 0; t < 500; t++) {
+        h = t <= 60 ? 45 : t <= 65 ? 9 * t - 495 : t < 365 ? 90 + y * sin((t - 65) * 0.3142) : t < 370 ? 9 * t - 3195 : 135
+        v += ((t > 60 && t < 370 ? 0.5 : 6) - v) / 8
+        printf "%d,%.1f,%.2f,90,12\n", t, h, v } }' | tmp/main -
+
+- Right: a stalled tack with no rank, as with `y=0` or `y=12`. NOTES.md lets a boat hang within 20° of the wind for
+  60 seconds, and says that a tack that stays there is stalled. This one stays for 300, as when a crew changes a sail.
+- The program ranks a completed tack with 310 seconds of turning and a loss of 590.9m, which is then its band's
+  median. With two minutes in irregular waves that yaw the boat about 6° (rms), 68 of 100 logs were ranked like this.
+- Gybes do it too, though their limit is 10 seconds, or 60 from square. Bear away from 150° off the wind to 180°, run
+  for ten minutes yawing 9.8° each way every 8 seconds, and come up on the other gybe. That's ranked as one gybe,
+  with 610 seconds of turning and a loss of 302.8m.
+
+### For the owner to decide
+These follow the written rules, but could mislead a coach. The *standard tack* is the one in bug 3.
+- **`--by side` can judge the instruments and not the crew.** A wind direction that's always out by the same angle
+  doesn't look like a shift, so there's no warning. Twelve standard tacks, all sailed alike, give:
+
+  | Wind direction is out by | From starboard | From port |
+  |-|-|-|
+  | 0° | 15.8m | 15.8m |
+  | 1° | 13.7m | 17.8m, clearly worse |
+  | 3° | 9.6m | 21.9m, clearly worse |
+  | 3°, with `--recovery 40` | 3.1m | 28.7m, clearly worse |
+  | 20°, as if true and magnetic north were mixed in New Zealand | −25.2m | 54.8m, clearly worse |
+
+  A speed that reads 3% low on port also makes one side clearly worse. At 6%, no tack from starboard has a figure.
+  README.md's caution about verdicts names only sea state and wind within a band.
+- **A tack onto a reach is ranked with the upwind tacks.** A turn may begin at most 70° from the wind, but may end at
+  90°. The standard tack, carried on to 85° as at a mark, is ranked at 45.0m.
+- **A speed that sticks makes the best tack of the day.** Held at 8.00 through the standard tack, it gives a gain of 7.9m.
+- **One speed of −0.1 knots refuses the whole log,** though a boat that's head to wind can drift astern.
+- **A slow tack in big waves can be listed twice,** as an aborted tack and a completed one. With yaws of about 6° (rms),
+  that happened to 9 of 100 tacks that took 30 seconds, and to none that took 10.
+- **Ditto marks in an unused column swallow the rows between them.** A lone `"` at times 50 and 120 is read as one quoted
+  cell. The standard tack is lost, and the only warning is of a gap.

@@ -12,7 +12,7 @@ pub spec fn Maneuver.closely_follows(self, log: [Sample], last_end: Int) -> Bool
 
 // Whether the next turn began before the boat could regain its speed and hold it, or before the
 // added time was up.
-spec fn Maneuver.is_cut_off(self, log: [Sample], next: Turn?) -> Bool {
+pub spec fn Maneuver.is_cut_off(self, log: [Sample], next: Turn?) -> Bool {
   @fits(log)
     and @recovery is not :regained
     and @recovery is not :changed_course_late
@@ -38,6 +38,27 @@ pub spec fn recovers_at(log: [Sample], turn: Turn, at: Int, speed: Knots, wind: 
     and every each in turn.end..=reach_ahead(log, at, 5s) {
       apart(log[each].heading, turn.kind.mark(wind)) <= 90 * degree
     }
+}
+
+// `log` stops under 90 seconds after the turn, before the speed is back, a gap or a beam reach.
+spec fn is_still_recovering(log: [Sample], turn: Turn, speed: Knots, wind: Bearing) -> Bool {
+  has_no_gap(log, turn.end, log.size - 1)
+    and log[log.size - 1].time - log[turn.end].time < 90s
+    and every at in turn.end..log.size {
+      not has_speed_back(log, at, speed)
+        and apart(log[at].heading, turn.kind.mark(wind)) <= 90 * degree
+    }
+}
+
+// If the boat is still recovering when the next turn starts, the recovery is cut short there.
+spec fn Maneuver.yields_to(self, log: [Sample], next: Turn?) -> Bool {
+  later = next else return true
+  if not @fits(log) or later.start >= log.size { return false }
+  if samples.mean_speed(lead_in(log, @start)) returns speed {
+    if is_still_recovering(until(log, next), @turn, speed, @wind_before) {
+      @end == later.start and @recovery is :cut_short
+    }
+  }
 }
 
 // Before any time is added, a recovery counts as regained just when the boat recovers, and then

@@ -249,7 +249,12 @@ pub fn find(log: [Sample], min_recovery: Duration = 0s) -> List<Maneuver> {
         or maneuver.is_cut_off(log, result.get(index + 1)?.turn))
   }
 
-  // One that isn't is clear of all the earlier ones.
+  // A turn that starts while the boat is still recovering cuts that recovery off.
+  claim every index, maneuver in result {
+    if samples.is_in_time_order(log) { maneuver.yields_to(log, result.get(index + 1)?.turn) }
+  }
+
+  // One that isn't back to back is clear of all the earlier ones.
   claim every later in result {
     every earlier in result {
       if samples.is_in_time_order(log)

@@ -266,3 +266,23 @@ pub proof fn a_wind_shift_leaves_no_figure(
     }
   }
 }
+
+// Neither turn has a figure or a rank when one cuts off the other's recovery.
+pub proof fn a_cut_off_recovery_leaves_no_figures(
+  log: [Sample],
+  width: BandWidth,
+  min_recovery: Duration,
+  index: Size,
+) {
+  require samples.is_in_time_order(log)
+
+  spec found = maneuvers.find(log, min_recovery)
+
+  require index + 1 < found.size and found[index].is_cut_off(log, found[index + 1].turn)
+
+  claim every listing in rank(log, width, min_recovery) {
+    if listing.maneuver == found[index] or listing.maneuver == found[index + 1] {
+      listing.verdict is :unmeasured(_) and listing.section is :back_to_back | :aborted
+    }
+  }
+}

@@ -51,7 +51,7 @@ pub fn lead_in(log: [Sample], start: Size) -> [Sample] {
 }
 
 // Where the boat regains its speed after `turn`, or else where the wait for that ends, and why.
-fn regain_speed(log: [Sample], turn: Turn, before: [Sample]) -> (Size, Recovery) {
+fn regain_speed(log: [Sample], has_next: Bool, turn: Turn, before: [Sample]) -> (Size, Recovery) {
   require turn.end < log.size
   claim turn.end <= result.0 < log.size
   claim has_no_gap(log, turn.end, result.0)
@@ -90,25 +90,24 @@ fn regain_speed(log: [Sample], turn: Turn, before: [Sample]) -> (Size, Recovery)
     }
   }
 
+  // A boat that's gaining slowly can seem settled, so that doesn't spare it from the next turn.
+  is_time_up = samples.duration(log[turn.end..=limit]) >= max_recovery
+  if has_next and limit == log.size - 1 and not is_time_up { return (limit, :cut_short) }
+
   // In a lull the old speed never returns. Ending where the boat settled leaves the sailing after
   // that for the next turn to be measured against.
   for at in turn.end..=limit {
     if steady.is_steady(log[at..=reach_ahead(log, at, steady.span)]) { return (at, :not_regained) }
   }
 
-  (
-    limit,
-    if samples.duration(log[turn.end..=limit]) >= max_recovery {
-      :not_regained
-    } else {
-      :cut_short
-    },
-  )
+  (limit, if is_time_up { :not_regained } else { :cut_short })
 }
 
-// Where the recovery from `turn` ends, and why. `log` stops where the next turn starts.
+// Where the recovery from `turn` ends, and why. If there's a next turn, `log` stops where it
+// starts.
 fn recover(
   log: [Sample],
+  has_next: Bool,
   turn: Turn,
   before: [Sample],
   min_recovery: Duration,
@@ -131,11 +130,11 @@ fn recover(
 
   // No time is added unless some is asked for, and the speed is regained.
   claim if samples.is_in_time_order(log) {
-    usual = regain_speed(log, turn, before)
+    usual = regain_speed(log, has_next, turn, before)
     if min_recovery == 0s or usual.1 is not :regained { result == usual }
   }
 
-  (end, recovery) = regain_speed(log, turn, before)
+  (end, recovery) = regain_speed(log, has_next, turn, before)
   if recovery is not :regained or samples.duration(log[turn.end..=end]) >= min_recovery {
     return (end, recovery)
   }
@@ -178,7 +177,7 @@ fn divide(
   claim if next is some(later) { result.end <= later.start }
   claim has_no_gap(log, result.start, turn.start) and has_no_gap(log, turn.end, result.end)
   claim if samples.is_in_time_order(log) {
-    result.has_right_phases(log, last_end, next, min_recovery)
+    result.has_right_phases(log, last_end, next, min_recovery) and result.yields_to(log, next)
   }
 
   claim if result.recovery is :regained {
@@ -192,7 +191,7 @@ fn divide(
   start = max(last_end, reach_back(log, turn.start, entry_span))
   until_next = until(log, next)
   before = lead_in(log, start)
-  (end, recovery) = recover(until_next, turn, before, min_recovery)
+  (end, recovery) = recover(until_next, next is not none, turn, before, min_recovery)
   after = log[end..=reach_ahead(until_next, end, steady.span)]
   crowds_last = last_end > 0
     and min(log[start].time, log[turn.start].time - entry_span) - log[last_end].time < steady.span
@@ -285,6 +284,7 @@ pub fn find(log: [Sample], min_recovery: Duration = 0s) -> List<Maneuver> {
       last_end = if at > 0 { maneuvers[at - 1].end } else { 0 }
       if samples.is_in_time_order(log) {
         maneuvers[at].has_right_phases(log, last_end, found.get(at + 1), min_recovery)
+          and maneuvers[at].yields_to(log, found.get(at + 1))
       }
     }
 

@@ -138,14 +138,40 @@ test "an entry that starts early, for want of a sample, still needs 20 clear sec
   expect back_to_back(boat) == [false, true]
 }
 
-test "a lull ends the recovery where the boat settles, and spares the next turn" {
+test "a lull ends the recovery where the boat settles, unless a turn starts within 90 seconds" {
+  (rest, end, recovery, is_cut_off) = each(
+    (40, 90, Recovery.cut_short, true),
+    (89, 139, Recovery.cut_short, true),
+    (90, 50, Recovery.not_regained, false),
+  )
   var boat = under_way()
   boat.sail(10, turn: 90.0, gain: -2.0)
-  boat.sail(40)
+  boat.sail(rest)
   boat.maneuver(-90.0, dip: 2.0)
   boat.sail(10)
 
-  expect recoveries(boat) == [:not_regained, :regained]
+  expect bounds(boat)[0] == (35, 40, 50, end)
+  expect recoveries(boat) == [recovery, :regained]
+  expect back_to_back(boat) == [is_cut_off, is_cut_off]
+}
+
+test "a turn doesn't cut off a recovery from beyond a gap or a beam reach" {
+  recovery = each(Recovery.not_regained, Recovery.changed_course)
+  var boat = under_way()
+  boat.sail(10, turn: 90.0, gain: -2.0)
+  boat.sail(25)
+  if recovery is :not_regained {
+    boat.now += 5s
+  } else {
+    boat.sail(5, turn: 50.0)
+    boat.sail(5, turn: -50.0)
+  }
+
+  boat.sail(30)
+  boat.maneuver(-90.0, dip: 2.0)
+  boat.sail(10)
+
+  expect recoveries(boat) == [recovery, :regained]
   expect back_to_back(boat) == [false, false]
 }
 

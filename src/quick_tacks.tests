@@ -1,5 +1,5 @@
 // Tries tacks that come before the boat has its speed back from the last.
-import server/scenarios { run_command, write_file }
+import server/scenarios { CommandResult, run_command, write_file }
 import ./boat { Boat }
 import ./main as tool
 
@@ -38,5 +38,56 @@ test "a tack cuts off a recovery for 90 seconds, even if the boat has settled" w
     write_file("lull90.csv", lull(start: 1000, rest: 90).csv())
 
     expect_rows("lull88.csv lull90.csv", expected)
+  })
+}
+
+// Tacks that are steered alike, `rest` seconds apart. Each second after one, the boat makes up one
+// part in `inertia` of what it lacks of 6 knots. With 30, it needs 61 seconds to regain its speed.
+fn drill(tacks: Int, rest: Int, inertia: Int = 30) -> Boat {
+  var boat = Boat { heading: 45.0, speed: 6.0, wind: 90.0, wind_speed: 8.0 }
+  boat.sail(60)
+  for tack in 1..=tacks {
+    for _ in 0..10 {
+      boat.sail(1, turn: [-9.0, 9.0][tack % 2], gain: -0.05 * boat.speed)
+    }
+
+    seconds = if tack < tacks { rest } else { 101 }
+    for _ in 0..seconds { boat.sail(1, gain: (6.0 - boat.speed) / F64(inertia)) }
+  }
+
+  boat
+}
+
+test "tacks that each cut off the last one's recovery are all back to back" with scenarios {
+  expected = """
+    4 turns in 381 samples
+
+    Back-to-back turns
+    Turn  Time  From       Wind  Speed  Lowest  Angle  Entry  Turning  Recovery  Loss
+    tack  60    starboard   8.0   6.00    3.59    90°     5s      10s       60s     -
+    tack  130   port        8.0   5.55    3.40    90°     0s      10s       60s     -
+    tack  200   starboard   8.0   5.51    3.39    90°     0s      10s       60s     -
+    tack  270   port        8.0   5.51    3.39    90°     0s      10s       64s     -
+
+    Wind, Speed (beforehand) and Lowest are in knots. Each phase shows how long it took and what it
+    lost. A loss is meters upwind for a tack and downwind for a gybe, and a negative one is a gain.
+
+    """
+  with_tool(() => {
+    expect run_command("-", input: drill(tacks: 4, rest: 60).csv())
+      == CommandResult { stdout: expected }
+  })
+}
+
+test "the speed to regain carries along a series of tacks" with scenarios {
+  expected = [
+    "Tacks in 5 to 10 knots,1,60,tack,completed,starboard,8.0,6.00,3.59,90,5,10,61,0.0,0.2,22.5,22.7,",
+    "Back-to-back turns,,140,tack,completed,port,8.0,5.62,3.46,90,5,10,63,,,,,too close to another turn",
+    "Back-to-back turns,,220,tack,completed,starboard,8.0,5.60,3.45,90,5,10,63,,,,,too close to another turn",
+  ]
+  with_tool(() => {
+    write_file("drill.csv", drill(tacks: 3, rest: 70).csv())
+
+    expect_rows("drill.csv", expected)
   })
 }

@@ -2,6 +2,7 @@
 import server/scenarios { CommandResult, run_command, write_file }
 import ./boat { Boat }
 import ./main as tool
+import ./ranking
 
 fn with_tool(scene: fn()) { scenarios.run(tool.main, autostart: false, scene) }
 
@@ -90,4 +91,21 @@ test "the speed to regain carries along a series of tacks" with scenarios {
 
     expect_rows("drill.csv", expected)
   })
+}
+
+type Rest = Int where 1 <= it <= 150
+type Inertia = Int where 2 <= it <= 40
+
+test "in any even drill, a tack is ranked only after 20 seconds at 95% of full speed" (
+  rest: Rest,
+  inertia: Inertia,
+) {
+  log = drill(tacks: 5, rest: rest, inertia: inertia).log
+  ranked = ranking.rank(log, 5).filter(listing => listing.section is :ranked(_, _, _))
+  for listing in ranked {
+    start = listing.maneuver.turn.start
+    expect log[start - 20..=start].all(sample => sample.speed >= 5.7)
+  }
+
+  if rest >= 120 { expect ranked.size == 5 }
 }

@@ -56,6 +56,7 @@ Measuring
 - "The wind shifted" is only given as the reason if no other applies. A completed turn then goes with the other turns that have no figure, and an aborted or stalled one stays with the aborted turns.
 - A turn is back to back if it starts within 25 seconds of the end of the last maneuver, even with a gap between them, or if the next turn cuts off its recovery. It gets no figure. A recovery is cut off if the speed isn't regained, and the next turn starts within 5 seconds of its end, or if the next turn ends its added time early. A turn that had fully recovered is still ranked.
 - If the next turn starts under 90 seconds after the turning ends, before the speed is regained and before any gap or beam reach, the recovery ends there and is cut off, even if the boat seemed settled.
+- A turn that's back to back with the last maneuver must regain 95% of the higher of two speeds: its own beforehand, and the one that the last maneuver's recovery was judged against. That carries along a series, aborted and stalled turns included, but not across a gap or between a tack and a gybe. The Speed column still shows its own.
 - The entry starts at the last sample that's 5 seconds or more before the swing. If that's within 20 seconds of the last maneuver, the turn is back to back too.
 - An aborted turn gets a figure on the same terms as any other. If it's also back to back, it's listed as aborted.
 - There's no figure for a turn that starts over 70° from straight upwind or downwind, or that passes a beam reach before it has recovered, as at a mark.

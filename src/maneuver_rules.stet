@@ -54,10 +54,8 @@ spec fn is_still_recovering(log: [Sample], turn: Turn, speed: Knots, wind: Beari
 spec fn Maneuver.yields_to(self, log: [Sample], next: Turn?) -> Bool {
   later = next else return true
   if not @fits(log) or later.start >= log.size { return false }
-  if samples.mean_speed(lead_in(log, @start)) returns speed {
-    if is_still_recovering(until(log, next), @turn, speed, @wind_before) {
-      @end == later.start and @recovery is :cut_short
-    }
+  if is_still_recovering(until(log, next), @turn, @full_speed, @wind_before) {
+    @end == later.start and @recovery is :cut_short
   }
 }
 
@@ -121,7 +119,24 @@ spec fn ends_rightly(
       and is_judged_rightly(log, turn, end, recovery, speed, wind))
 }
 
-// The entry takes 5 seconds if there's room. The recovery is judged against the sailing before it.
+// Its full speed is its mean beforehand. If it closely follows a turn of its own kind, with no gap
+// between them, it's the higher of that and the `last` maneuver's.
+pub spec fn Maneuver.has_right_full_speed(self, log: [Sample], last: Maneuver?) -> Bool {
+  if not @fits(log) { return false }
+  if samples.mean_speed(lead_in(log, @start)) returns own {
+    if last is some(earlier)
+        and @closely_follows(log, earlier.end)
+        and earlier.turn.kind == @turn.kind
+        and has_no_gap(log, earlier.end, @turn.start) {
+      @full_speed == max(own, earlier.full_speed)
+    } else {
+      @full_speed == own
+    }
+  }
+}
+
+// The entry takes 5 seconds if there's room. The recovery is judged against the full speed, and the
+// wind beforehand.
 pub spec fn Maneuver.has_right_phases(
   self,
   log: [Sample],
@@ -132,10 +147,8 @@ pub spec fn Maneuver.has_right_phases(
   @fits(log)
     and (if next is some(later) { later.start < log.size })
     and @start == max(last_end, reach_back(log, @turn.start, 5s))
-    and if samples.mean_speed(lead_in(log, @start)) returns speed {
-      if samples.mean_wind_direction(lead_in(log, @start)) returns wind {
-        ends_rightly(until(log, next), @turn, @end, @recovery, speed, wind, min_recovery)
-      }
+    and if samples.mean_wind_direction(lead_in(log, @start)) returns wind {
+      ends_rightly(until(log, next), @turn, @end, @recovery, @full_speed, wind, min_recovery)
     }
 }
 

@@ -9,7 +9,7 @@ import ./turns { Turn }
 const entry_span = 5s
 const max_recovery = 90s
 
-// The boat has regained speed when it has this share of its earlier speed at both ends of this
+// The boat has regained speed when it has this share of its full speed at both ends of this
 // span, and on average. A boat that's on its way down lacks it at the end.
 const regained_percent = 95
 const hold_span = 5s
@@ -26,6 +26,7 @@ pub data Maneuver {
   start: Size,
   end: Size,
   recovery: Recovery,
+  full_speed: Knots,  // What the recovery is judged against.
   is_back_to_back: Bool,
   wind_before: Bearing,
   wind_after: Bearing,
@@ -51,23 +52,20 @@ pub fn lead_in(log: [Sample], start: Size) -> [Sample] {
 }
 
 // Where the boat regains its speed after `turn`, or else where the wait for that ends, and why.
-fn regain_speed(log: [Sample], has_next: Bool, turn: Turn, before: [Sample]) -> (Size, Recovery) {
+fn regain_speed(
+  log: [Sample],
+  has_next: Bool,
+  turn: Turn,
+  speed: Knots,
+  wind: Bearing,
+) -> (Size, Recovery) {
   require turn.end < log.size
   claim turn.end <= result.0 < log.size
   claim has_no_gap(log, turn.end, result.0)
   claim if samples.is_in_time_order(log) {
-    is_judged_rightly(
-      log,
-      turn,
-      result.0,
-      result.1,
-      samples.mean_speed(before),
-      samples.mean_wind_direction(before),
-    )
+    is_judged_rightly(log, turn, result.0, result.1, speed, wind)
   }
 
-  wind = samples.mean_wind_direction(before)
-  speed = samples.mean_speed(before)
   target = (speed * regained_percent).div(100, :up)
   limit = reach_ahead(log, turn.end, max_recovery)
   for at in turn.end..limit + 1 {
@@ -109,7 +107,8 @@ fn recover(
   log: [Sample],
   has_next: Bool,
   turn: Turn,
-  before: [Sample],
+  speed: Knots,
+  wind: Bearing,
   min_recovery: Duration,
 ) -> (Size, Recovery) {
   require turn.end < log.size
@@ -117,29 +116,20 @@ fn recover(
   claim has_no_gap(log, turn.end, result.0)
   claim if result.1 is :regained { log[result.0].time - log[turn.end].time >= min_recovery }
   claim if samples.is_in_time_order(log) {
-    ends_rightly(
-      log,
-      turn,
-      result.0,
-      result.1,
-      samples.mean_speed(before),
-      samples.mean_wind_direction(before),
-      min_recovery,
-    )
+    ends_rightly(log, turn, result.0, result.1, speed, wind, min_recovery)
   }
 
   // No time is added unless some is asked for, and the speed is regained.
   claim if samples.is_in_time_order(log) {
-    usual = regain_speed(log, has_next, turn, before)
+    usual = regain_speed(log, has_next, turn, speed, wind)
     if min_recovery == 0s or usual.1 is not :regained { result == usual }
   }
 
-  (end, recovery) = regain_speed(log, has_next, turn, before)
+  (end, recovery) = regain_speed(log, has_next, turn, speed, wind)
   if recovery is not :regained or samples.duration(log[turn.end..=end]) >= min_recovery {
     return (end, recovery)
   }
 
-  wind = samples.mean_wind_direction(before)
   limit = reach_ahead(log, turn.end, min_recovery)
   for at in end..limit + 1 {
     invariant every earlier in end..at {
@@ -162,39 +152,52 @@ pub fn until(log: [Sample], next: Turn?) -> [Sample] {
   if next is some(later) { log[..=later.start] } else { log }
 }
 
-// Makes a maneuver from the samples between the end of the last one and the `next` turn. For the
-// first maneuver, `last_end` is 0.
+// Makes a maneuver from the samples between the end of the `last` one and the `next` turn.
 fn divide(
   log: [Sample],
   turn: Turn,
-  last_end: Size,
+  last: Maneuver?,
   next: Turn?,
   min_recovery: Duration,
 ) -> Maneuver {
-  require last_end <= turn.start < turn.end < log.size
+  require (last?.end else 0) <= turn.start < turn.end < log.size
   require if next is some(later) { turn.end <= later.start < log.size }
-  claim result.turn == turn and result.fits(log) and last_end <= result.start
+  claim result.turn == turn and result.fits(log) and (last?.end else 0) <= result.start
   claim if next is some(later) { result.end <= later.start }
   claim has_no_gap(log, result.start, turn.start) and has_no_gap(log, turn.end, result.end)
   claim if samples.is_in_time_order(log) {
-    result.has_right_phases(log, last_end, next, min_recovery) and result.yields_to(log, next)
+    result.has_right_phases(log, last?.end else 0, next, min_recovery)
+      and result.yields_to(log, next)
   }
 
   claim if result.recovery is :regained {
     log[result.end].time - log[turn.end].time >= min_recovery
   }
 
-  claim result.has_mean_winds(log, next)
+  claim result.has_mean_winds(log, next) and result.has_right_full_speed(log, last)
   claim result.is_back_to_back
-    == ((last_end > 0 and result.closely_follows(log, last_end)) or result.is_cut_off(log, next))
+    == ((last is some(earlier) and result.closely_follows(log, earlier.end))
+      or result.is_cut_off(log, next))
 
-  start = max(last_end, reach_back(log, turn.start, entry_span))
-  until_next = until(log, next)
+  start = max(last?.end else 0, reach_back(log, turn.start, entry_span))
   before = lead_in(log, start)
-  (end, recovery) = recover(until_next, next is not none, turn, before, min_recovery)
+  wind = samples.mean_wind_direction(before)
+  crowds_last = last is some(earlier)
+    and min(log[start].time, log[turn.start].time - entry_span) - log[earlier.end].time
+      < steady.span
+
+  // In a series of turns, the speed before each may still be down from the one before.
+  var full_speed = samples.mean_speed(before)
+  if crowds_last
+      and last is some(earlier)
+      and earlier.turn.kind == turn.kind
+      and samples.is_unbroken(log, earlier.end, turn.start) {
+    full_speed = max(full_speed, earlier.full_speed)
+  }
+
+  until_next = until(log, next)
+  (end, recovery) = recover(until_next, next is not none, turn, full_speed, wind, min_recovery)
   after = log[end..=reach_ahead(until_next, end, steady.span)]
-  crowds_last = last_end > 0
-    and min(log[start].time, log[turn.start].time - entry_span) - log[last_end].time < steady.span
   crowds_next = recovery is :not_regained | :changed_course | :cut_short
     and next is some(later)
     and later.start <= reach_ahead(log, end, hold_span)
@@ -203,8 +206,9 @@ fn divide(
     start,
     end,
     recovery,
+    full_speed,
     is_back_to_back: crowds_last or crowds_next,
-    wind_before: samples.mean_wind_direction(before),
+    wind_before: wind,
     wind_after: samples.mean_wind_direction(after),
   }
 }
@@ -239,6 +243,11 @@ pub fn find(log: [Sample], min_recovery: Duration = 0s) -> List<Maneuver> {
 
   claim every index, maneuver in result {
     maneuver.has_mean_winds(log, result.get(index + 1)?.turn)
+  }
+
+  // The speed to regain carries along a series of back-to-back turns.
+  claim every index, maneuver in result {
+    maneuver.has_right_full_speed(log, result.get(index - 1))
   }
 
   // A maneuver is back to back just when it's too close to the one before it or the one after.
@@ -289,13 +298,14 @@ pub fn find(log: [Sample], min_recovery: Duration = 0s) -> List<Maneuver> {
     }
 
     invariant every at in 0..index { maneuvers[at].has_mean_winds(log, found.get(at + 1)) }
+    invariant every at in 0..index {
+      maneuvers[at].has_right_full_speed(log, maneuvers.get(at - 1))
+    }
 
     // A recovery never runs into the next turn.
     invariant if 0 < index < found.size { maneuvers[index - 1].end <= found[index].start }
 
-    maneuvers.push(
-      divide(log, turn, maneuvers.last()?.end else 0, found.get(index + 1), min_recovery)
-    )
+    maneuvers.push(divide(log, turn, maneuvers.last(), found.get(index + 1), min_recovery))
   }
 
   maneuvers

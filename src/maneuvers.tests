@@ -148,10 +148,10 @@ test "a lull ends the recovery where the boat settles, unless a turn starts with
   boat.sail(10, turn: 90.0, gain: -2.0)
   boat.sail(rest)
   boat.maneuver(-90.0, dip: 2.0)
-  boat.sail(10)
+  boat.sail(30)
 
   expect bounds(boat)[0] == (35, 40, 50, end)
-  expect recoveries(boat) == [recovery, :regained]
+  expect recoveries(boat) == [recovery, if is_cut_off { :not_regained } else { :regained }]
   expect back_to_back(boat) == [is_cut_off, is_cut_off]
 }
 
@@ -173,6 +173,32 @@ test "a turn doesn't cut off a recovery from beyond a gap or a beam reach" {
 
   expect recoveries(boat) == [recovery, :regained]
   expect back_to_back(boat) == [false, false]
+}
+
+test "a back-to-back turn has the last one's speed to regain, but not over a gap or another kind" {
+  (turn, silence, speed) =
+    each((-90.0, 0s, 8.0), (-90.0, 4s, 8.0), (-90.0, 5s, 7.6), (180.0, 0s, 7.6))
+  var boat = under_way()
+  boat.sail(10, turn: 90.0, gain: -0.4)
+  boat.sail(10)
+  boat.now += silence
+  boat.sail(14 - silence.seconds())
+  boat.maneuver(turn)
+  boat.sail(10)
+
+  expect back_to_back(boat) == [false, true]
+  expect find(boat.log)[1].full_speed == knots(speed)
+}
+
+test "a back-to-back turn has its own speed to regain if that's higher" {
+  var boat = under_way()
+  boat.sail(10, turn: 90.0, gain: 1.0)
+  boat.sail(24)
+  boat.maneuver(-90.0)
+  boat.sail(10)
+
+  expect back_to_back(boat) == [false, true]
+  expect bounds(boat)[1] == (69, 74, 84, 102)
 }
 
 test "a boat that never settles is given ninety seconds" {
@@ -243,6 +269,17 @@ test "the next turn's 25 seconds start when the added time is up" {
   boat.sail(30)
 
   expect back_to_back(boat, min_recovery) == [false, expected]
+}
+
+test "a turn that added time makes back to back has the last one's speed to regain" {
+  (min_recovery, speed) = each((35s, 7.6), (36s, 8.0))
+  var boat = recovered()
+  boat.speed = 7.6
+  boat.sail(30)
+  boat.maneuver(-90.0)
+  boat.sail(30)
+
+  expect find(boat.log, min_recovery)[1].full_speed == knots(speed)
 }
 
 test "added time stops at a gap, and the turn after that doesn't cut it off" {

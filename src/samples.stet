@@ -32,6 +32,17 @@ pub spec fn has_no_gap(log: [Sample], first: Int, last: Int) -> Bool {
     and every at in first..last { log[at + 1].time - log[at].time <= 5s }
 }
 
+pub fn is_unbroken(log: [Sample], first: Size, last: Size) -> Bool {
+  require first <= last < log.size
+  claim result == has_no_gap(log, first, last)
+
+  for at in first..last {
+    if is_gap(log[at], log[at + 1]) { return false }
+  }
+
+  true
+}
+
 // `first` is the latest sample that's `span` or more before `at`, or else the earliest that can be
 // reached without crossing a gap.
 pub spec fn reaches_back(log: [Sample], at: Int, span: Duration, first: Int) -> Bool {

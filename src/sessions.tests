@@ -206,13 +206,18 @@ test "longer recoveries follow the same turns, and end where a plain model's do"
 
   expect longer.map(maneuver => maneuver.turn) == usual.map(maneuver => maneuver.turn)
   for index, maneuver in longer {
-    if maneuver.start == usual[index].start {
-      expect (maneuver.end, maneuver.recovery)
-        == run_on(log, usual[index], usual.get(index + 1)?.turn.start, 1s * seconds)
-    } else {
+    if maneuver.start != usual[index].start {
       // The maneuver before reaches its entry, so it has another speed to regain.
       expect max(maneuver.start, usual[index].start)
         == max(longer[index - 1].end, usual[index - 1].end)
+    } else if maneuver.full_speed != usual[index].full_speed {
+      // So it has if added time makes it part of a series.
+      last_end = max(longer[index - 1].end, usual[index - 1].end)
+      expect log[maneuver.turn.start].time - log[last_end].time < 25s
+        or log[maneuver.start].time - log[last_end].time < 20s
+    } else {
+      expect (maneuver.end, maneuver.recovery)
+        == run_on(log, usual[index], usual.get(index + 1)?.turn.start, 1s * seconds)
     }
   }
 }

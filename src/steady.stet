@@ -37,14 +37,6 @@ pub spec fn is_steady_about(run: [Sample], heading: Bearing, wind: Bearing) -> B
     }
 }
 
-fn is_unbroken(run: [Sample]) -> Bool {
-  for at in 1..run.size {
-    if samples.is_gap(run[at - 1], run[at]) { return false }
-  }
-
-  true
-}
-
 fn is_near(a: Bearing, b: Bearing, tolerance: Int) -> Bool {
   compass.rotation(a, b).abs() <= tolerance
 }
@@ -78,5 +70,8 @@ pub fn is_steady(run: [Sample]) -> Bool {
   }
 
   if run.size < 2 or samples.duration(run) < span { return false }
-  is_unbroken(run) and holds_speed(run) and not has_trend(run) and holds_course(run)
+  samples.is_unbroken(run, 0, run.size - 1)
+    and holds_speed(run)
+    and not has_trend(run)
+    and holds_course(run)
 }

@@ -175,6 +175,12 @@ pub fn rank(log: [Sample], width: BandWidth, min_recovery: Duration = 0s) -> Lis
   // No aborted gybe is listed with an angle under 25°.
   claim every listing in result { not listing.maneuver.turn.is_only_a_yaw(log) }
 
+  // No completed gybe under 40° is listed unless its mean heading changed by 15°.
+  claim every listing in result {
+    turn = listing.maneuver.turn
+    if turn.is_narrow_gybe(log) { turn.changes_course(log) }
+  }
+
   // There's no gap in a maneuver, or in the sailing before it that it's compared with.
   claim every listing in result {
     maneuver = listing.maneuver

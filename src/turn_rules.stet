@@ -38,6 +38,22 @@ pub spec fn Turn.is_only_a_yaw(self, log: [Sample]) -> Bool {
     and every at in @start..=@end { apart(log[@start].heading, log[at].heading) < 25 * degree }
 }
 
+// A completed gybe whose heading never gets 40° from where it began.
+pub spec fn Turn.is_narrow_gybe(self, log: [Sample]) -> Bool {
+  (@kind, @outcome) is (:gybe, :completed)
+    and @start <= @end < log.size
+    and every at in @start..=@end { apart(log[@start].heading, log[at].heading) < 40 * degree }
+}
+
+// The mean headings over the 10 seconds before the turning and the 10 after are 15° or more apart.
+pub spec fn Turn.changes_course(self, log: [Sample]) -> Bool {
+  if not @start <= @end < log.size { return false }
+  (first, last) = (samples.reach_back(log, @start, 10s), samples.reach_ahead(log, @end, 10s))
+  if samples.mean_heading(log[first..=@start]) returns before {
+    if samples.mean_heading(log[@end..=last]) returns after { apart(before, after) >= 15 * degree }
+  }
+}
+
 // No two headings from `first` to `last` are as much as 15° apart.
 pub spec fn holds_heading(log: [Sample], first: Int, last: Int) -> Bool {
   0 <= first <= last < log.size and every a in first..=last {

@@ -212,6 +212,7 @@ fn follow(log: [Sample], onset: Swing) -> (Turn?, Size) {
   claim has_no_gap(log, onset.end, result.1)
   claim if result.0 is some(turn) { turn.start == onset.start and turn.end == result.1 }
   claim if result.0 is some(turn) { not turn.is_only_a_yaw(log) }
+  claim if result.0 is some(turn) and turn.is_narrow_gybe(log) { turn.changes_course(log) }
   claim if result.0 is some(turn) {
     turn.ends_as_named(log, wind_before(log, turn.start), wind_after(log, turn.end))
       and turn.kind.nears_wind(log, turn.start, turn.end, wind_before(log, turn.start))
@@ -278,6 +279,9 @@ pub fn find(log: [Sample]) -> List<Turn> {
 
   // A yaw on a run is no turn, so it can't take samples from another or make that back to back.
   claim every turn in result { not turn.is_only_a_yaw(log) }
+  claim every turn in result {
+    if turn.is_narrow_gybe(log) { turn.changes_course(log) }
+  }
 
   // No plain tack or gybe is missed, wherever it is in the log.
   claim every plain: PlainTurn {

@@ -23,6 +23,11 @@ const square = 5 * degree
 // Waves yaw a boat on a run toward dead downwind and back, just as a small aborted gybe would.
 const min_aborted_gybe = 25 * degree
 
+// A yaw can also take the stern through the wind, so a gybe that's narrower than this has to change
+// the mean heading too.
+const wide_gybe = 40 * degree
+const min_change_of_course = 15 * degree
+
 // A stalled tack is one that the boat was never seen to sail out of.
 pub type Outcome = completed | aborted | stalled
 
@@ -63,6 +68,29 @@ pub fn wind_after(log: [Sample], at: Size) -> Bearing {
   claim result == samples.mean_wind_direction(log[at..=samples.reach_ahead(log, at, 10s)])
 
   samples.mean_wind_direction(log[at..=samples.reach_ahead(log, at, wind_span)])
+}
+
+fn heading_before(log: [Sample], at: Size) -> Bearing {
+  samples.mean_heading(log[samples.reach_back(log, at, wind_span)..=at])
+}
+
+fn heading_after(log: [Sample], at: Size) -> Bearing {
+  samples.mean_heading(log[at..=samples.reach_ahead(log, at, wind_span)])
+}
+
+// Whether waves alone could have done this.
+fn Turn.may_be_a_yaw(self, log: [Sample]) -> Bool {
+  require @start <= @end < log.size
+  claim result == (@is_only_a_yaw(log) or (@is_narrow_gybe(log) and not @changes_course(log)))
+
+  match (@kind, @outcome) {
+    (:gybe, :aborted) => @angle(log) < min_aborted_gybe
+    (:gybe, :completed) if @angle(log) < wide_gybe => {
+      change = compass.rotation(heading_before(log, @start), heading_after(log, @end))
+      change.abs() < min_change_of_course
+    }
+    else => false
+  }
 }
 
 // Whether the boat stays out of mid-turn for a while from `at`, which a yaw doesn't do.
@@ -113,13 +141,11 @@ fn Attempt.past_wind(self, log: [Sample], at: Size) -> Int {
 // The same on average, over the seconds before `at` or those after. A swing begins and ends on the
 // furthest yaw, so one heading can't settle a matter of a few degrees.
 fn Attempt.mean_past_before(self, log: [Sample], at: Size) -> Int {
-  heading = samples.mean_heading(log[samples.reach_back(log, at, wind_span)..=at])
-  @direction.sign * @kind.off_axis(heading, wind_before(log, at))
+  @direction.sign * @kind.off_axis(heading_before(log, at), wind_before(log, at))
 }
 
 fn Attempt.mean_past_after(self, log: [Sample], at: Size) -> Int {
-  heading = samples.mean_heading(log[at..=samples.reach_ahead(log, at, wind_span)])
-  @direction.sign * @kind.off_axis(heading, wind_after(log, at))
+  @direction.sign * @kind.off_axis(heading_after(log, at), wind_after(log, at))
 }
 
 // How long the boat may hang before the `next` swing. Neither half of a gybe that waits square is a
@@ -238,9 +264,7 @@ fn follow(log: [Sample], onset: Swing) -> (Turn?, Size) {
   end = attempt.end(log, swing)
   outcome = attempt.outcome(log, swing.start, end) else return (none, end)
   turn = Turn { kind: attempt.kind, outcome, direction: swing.direction, start: swing.start, end }
-  if (turn.kind, outcome) is (:gybe, :aborted) and turn.angle(log) < min_aborted_gybe {
-    return (none, end)
-  }
+  if turn.may_be_a_yaw(log) { return (none, end) }
 
   proof outcome_is_right(log, turn, wind_before(log, turn.start), wind_after(log, end))
   (turn, end)

@@ -1,3 +1,4 @@
+import math { tau }
 import ./boat { Boat }
 
 fn names(log: [Sample]) -> Text {
@@ -166,6 +167,42 @@ test "an aborted gybe is a turn from 25° up, and an aborted tack below that too
   boat.sail(40)
 
   expect names(boat.log) == if kind is :gybe and tenths < 250 { "" } else { "aborted {kind.name}" }
+}
+
+test "a gybe under 40° has to change the mean heading by 15°" {
+  (change, expected) = each((14.9, ""), (15.0, "completed gybe"))
+  wind = each(0.0, 180.0)
+
+  // It takes an overshoot to make this a swing, and the next yaw cancels that out of the mean.
+  var boat = Boat { wind, heading: wind + 173.0 }
+  boat.sail(40)
+  boat.sail(2, turn: change + 5.0)
+  boat.sail(1, turn: -10.0)
+  boat.sail(1, turn: 5.0)
+  boat.sail(40)
+
+  expect names(boat.log) == expected
+}
+
+type Yaw = Int where 5 <= it <= 12
+type Period = Int where 3 <= it <= 12
+type Shift = Int where -30 <= it <= 30
+
+test "a boat that holds its course through waves on a run makes no turn, whatever the wind does" (
+  off_square: OffSquare,
+  yaw: Yaw,
+  period: Period,
+  shift: Shift,
+) {
+  var boat = Boat {}
+  for at in 0..200 {
+    if at == 100 { boat.wind = F64(shift) }
+    wave = if 20 <= at < 180 { (tau * F64(at) / F64(period)).sin() } else { 0.0 }
+    boat.heading = F64(180 + off_square) + F64(yaw) * wave
+    boat.sail(1)
+  }
+
+  expect names(boat.log) == ""
 }
 
 test "a tack that hangs head to wind is one turn" {

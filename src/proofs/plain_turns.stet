@@ -158,6 +158,10 @@ proof fn following_finds_it(log: [Sample], plain: PlainTurn, onset: Swing) {
     if onset.start < plain.first { earlier_swing_ends_first(log, plain, swing) }
     if plain.begins_with(log, onset) {
       attempt_succeeds(log, plain, onset, attempt, swing, attempt.past_wind(log, swing.end))
+
+      // It's too wide to be taken for a yaw.
+      compare(log, plain, swing.start, swing.end)
+      prove apart(log[swing.start].heading, log[swing.end].heading) > 40 * degree
     }
   }
 }

@@ -40,3 +40,55 @@ test "a wind shift in waves is no gybe, but a narrow gybe is" with scenarios {
     expect run_command("shift.csv narrow.csv") == CommandResult { stdout: expected }
   })
 }
+
+// The boat holds 172°, yawing 10° each way.
+fn in_waves(seconds: Int) -> Boat {
+  var boat = Boat { heading: 172.0 }
+  for at in 0..seconds {
+    boat.sail(1, turn: [7.0, 3.0, -3.0, -7.0, -7.0, -3.0, 3.0, 7.0][at % 8])
+  }
+
+  boat
+}
+
+test "a yaw beside a gap is no gybe, so the real one keeps its rank" with scenarios {
+  expected = """
+    1 turn in 153 samples
+
+    Gybes in 10 to 15 knots, median loss 16.4m
+    #  Time  From  Wind  Speed  Lowest  Angle      Entry    Turning   Recovery   Loss
+    1  110   port  12.0   8.00    6.00    48°  5s  -0.1m  8s   5.5m  8s  11.0m  16.4m
+
+    {legend}
+    """
+  var boat = Boat { heading: 172.0 }
+  for at in 0..88 {
+    boat.sail(1, turn: [7.0, 3.0, -3.0, -7.0, -7.0, -3.0, 3.0, 7.0][at % 8])
+  }
+
+  boat.sail(22)
+  boat.sail(8, turn: 48.0, gain: -2.0)
+  boat.sail(10, gain: 2.0)
+  boat.sail(32)
+  boat.log.remove_range(74, 81)
+
+  with_tool(() => {
+    expect run_command("-", input: boat.csv()) == CommandResult {
+      stdout: expected,
+      stderr: "tack-cost: gaps in the log, where no turn can be seen: 1\n",
+    }
+  })
+}
+
+test "nor is a yaw between two gaps, though its ends are 20° apart" with scenarios {
+  var boat = in_waves(120)
+  boat.log.remove_range(87, 94)
+  boat.log.remove_range(75, 82)
+
+  with_tool(() => {
+    expect run_command("-", input: boat.csv()) == CommandResult {
+      stdout: "0 turns in 106 samples\n",
+      stderr: "tack-cost: gaps in the log, where no turn can be seen: 2\n",
+    }
+  })
+}

@@ -45,10 +45,13 @@ pub spec fn Turn.is_narrow_gybe(self, log: [Sample]) -> Bool {
     and every at in @start..=@end { apart(log[@start].heading, log[at].heading) < 40 * degree }
 }
 
-// The mean headings over the 10 seconds before the turning and the 10 after are 15° or more apart.
+// The log has all of the 10 seconds before the turning and the 10 after, and their mean headings
+// are 15° or more apart.
 pub spec fn Turn.changes_course(self, log: [Sample]) -> Bool {
   if not @start <= @end < log.size { return false }
   (first, last) = (samples.reach_back(log, @start, 10s), samples.reach_ahead(log, @end, 10s))
+  if log[@start].time - log[first].time < 10s { return false }
+  if log[last].time - log[@end].time < 10s { return false }
   if samples.mean_heading(log[first..=@start]) returns before {
     if samples.mean_heading(log[@end..=last]) returns after { apart(before, after) >= 15 * degree }
   }

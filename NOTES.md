@@ -43,7 +43,7 @@ Finding turns
 - A turn that goes back to its old tack from there is aborted. A tack that stays there is stalled, and is listed with the aborted turns.
 - A tack that the log breaks off in is listed as stalled too, with no figure.
 - An aborted gybe whose angle, before rounding, is under 25° isn't a turn. It isn't counted, has no samples, cuts off no recovery and makes no other turn back to back.
-- A completed gybe whose angle, before rounding, is under 40° counts only if the mean headings over the 10 seconds before its turning and the 10 after are at least 15° apart. Otherwise it's no turn, just like a small aborted gybe.
+- A completed gybe whose angle, before rounding, is under 40° counts only if the mean headings over the 10 seconds before its turning and the 10 after are at least 15° apart. Otherwise it's no turn, just like a small aborted gybe. Nor is it one if a gap or an end of the log cuts short either of those spans.
 - Bearing away onto a run, or from head to wind, isn't a turn. But a tack that starts within 20° of the wind counts if it's completed, and the boat sailed clear on its old tack in the 60 seconds before.
 - A turn ends at a beam reach at the latest, so a penalty circle is a tack and a gybe.
 - These thresholds may miss a very narrow gybe, or one that crosses at under 1° a second or waits square for over a minute.

@@ -58,24 +58,25 @@ pub fn Kind.off_axis(self, heading: Bearing, wind: Bearing) -> Angle {
   compass.rotation(compass.bearing(wind + @axis), heading)
 }
 
+// These stop short at a gap or an end of the log.
+fn run_before(log: [Sample], at: Size) -> [Sample] {
+  log[samples.reach_back(log, at, wind_span)..=at]
+}
+
+fn run_after(log: [Sample], at: Size) -> [Sample] {
+  log[at..=samples.reach_ahead(log, at, wind_span)]
+}
+
 pub fn wind_before(log: [Sample], at: Size) -> Bearing {
   claim result == samples.mean_wind_direction(log[samples.reach_back(log, at, 10s)..=at])
 
-  samples.mean_wind_direction(log[samples.reach_back(log, at, wind_span)..=at])
+  samples.mean_wind_direction(run_before(log, at))
 }
 
 pub fn wind_after(log: [Sample], at: Size) -> Bearing {
   claim result == samples.mean_wind_direction(log[at..=samples.reach_ahead(log, at, 10s)])
 
-  samples.mean_wind_direction(log[at..=samples.reach_ahead(log, at, wind_span)])
-}
-
-fn heading_before(log: [Sample], at: Size) -> Bearing {
-  samples.mean_heading(log[samples.reach_back(log, at, wind_span)..=at])
-}
-
-fn heading_after(log: [Sample], at: Size) -> Bearing {
-  samples.mean_heading(log[at..=samples.reach_ahead(log, at, wind_span)])
+  samples.mean_wind_direction(run_after(log, at))
 }
 
 // Whether waves alone could have done this.
@@ -86,7 +87,9 @@ fn Turn.may_be_a_yaw(self, log: [Sample]) -> Bool {
   match (@kind, @outcome) {
     (:gybe, :aborted) => @angle(log) < min_aborted_gybe
     (:gybe, :completed) if @angle(log) < wide_gybe => {
-      change = compass.rotation(heading_before(log, @start), heading_after(log, @end))
+      (before, after) = (run_before(log, @start), run_after(log, @end))
+      if min(samples.duration(before), samples.duration(after)) < wind_span { return true }
+      change = compass.rotation(samples.mean_heading(before), samples.mean_heading(after))
       change.abs() < min_change_of_course
     }
     else => false
@@ -96,8 +99,7 @@ fn Turn.may_be_a_yaw(self, log: [Sample]) -> Bool {
 // Whether the boat stays out of mid-turn for a while from `at`, which a yaw doesn't do.
 fn Kind.sails_clear(self, log: [Sample], at: Size) -> Bool {
   wind = wind_after(log, at)
-  run = log[at..=samples.reach_ahead(log, at, wind_span)]
-  run.all(sample => @off_axis(sample.heading, wind).abs() > @zone)
+  run_after(log, at).all(sample => @off_axis(sample.heading, wind).abs() > @zone)
 }
 
 fn Kind.first_clear(self, log: [Sample], first: Size, last: Size) -> Size? {
@@ -141,11 +143,11 @@ fn Attempt.past_wind(self, log: [Sample], at: Size) -> Int {
 // The same on average, over the seconds before `at` or those after. A swing begins and ends on the
 // furthest yaw, so one heading can't settle a matter of a few degrees.
 fn Attempt.mean_past_before(self, log: [Sample], at: Size) -> Int {
-  @direction.sign * @kind.off_axis(heading_before(log, at), wind_before(log, at))
+  @direction.sign * @kind.off_axis(samples.mean_heading(run_before(log, at)), wind_before(log, at))
 }
 
 fn Attempt.mean_past_after(self, log: [Sample], at: Size) -> Int {
-  @direction.sign * @kind.off_axis(heading_after(log, at), wind_after(log, at))
+  @direction.sign * @kind.off_axis(samples.mean_heading(run_after(log, at)), wind_after(log, at))
 }
 
 // How long the boat may hang before the `next` swing. Neither half of a gybe that waits square is a

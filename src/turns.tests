@@ -184,6 +184,18 @@ test "a gybe under 40° has to change the mean heading by 15°" {
   expect names(boat.log) == expected
 }
 
+test "a gybe under 40° needs 10 seconds of log on each side" {
+  (before, after) = each((10, 10), (9, 10), (10, 9))
+  angle = each(39.9, 40.0)
+  var boat = Boat { heading: 160.0 }
+  boat.sail(before)
+  boat.sail(4, turn: angle)
+  boat.sail(after + 1)
+
+  expect names(boat.log)
+    == if angle < 40.0 and min(before, after) < 10 { "" } else { "completed gybe" }
+}
+
 type Yaw = Int where 5 <= it <= 12
 type Period = Int where 3 <= it <= 12
 type Shift = Int where -30 <= it <= 30
@@ -197,8 +209,7 @@ test "a boat that holds its course through waves on a run makes no turn, whateve
   var boat = Boat {}
   for at in 0..200 {
     if at == 100 { boat.wind = F64(shift) }
-    wave = if 20 <= at < 180 { (tau * F64(at) / F64(period)).sin() } else { 0.0 }
-    boat.heading = F64(180 + off_square) + F64(yaw) * wave
+    boat.heading = F64(180 + off_square) + F64(yaw) * (tau * F64(at) / F64(period)).sin()
     boat.sail(1)
   }
 

@@ -97,6 +97,12 @@ proof fn first_course_is_clear(log: [Sample], plain: PlainTurn, kind: Kind) {
 
   if plain.first > 0 and kind.sails_clear(log, plain.first) returns _ {
     prove samples.reach_ahead(log, plain.first, 10s) <= plain.start
+    wind = wind_after(log, plain.first)
+    prove every at in plain.first..=plain.start {
+      kind.off_axis(log[at].heading, wind).abs() > kind.zone
+    } by {
+      wind_is_close(log, plain, at, wind)
+    }
   }
 }
 

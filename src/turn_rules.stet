@@ -57,6 +57,22 @@ pub spec fn Turn.changes_course(self, log: [Sample]) -> Bool {
   }
 }
 
+// Whatever comes over 60 seconds after the sample `hang`, up to `end`, is the rest of one swing
+// that began in that time.
+spec fn ends_in_time(log: [Sample], hang: Int, end: Int) -> Bool {
+  if not 0 <= hang <= end < log.size { return false }
+  log[end].time - log[hang].time <= 60s or any last: Swing {
+    last.is_one_movement(log) and last.end == end and log[last.start].time - log[hang].time <= 60s
+  }
+}
+
+// The turn has no swing that begins over 60 seconds after the end of its first.
+pub spec fn Turn.hangs_briefly(self, log: [Sample]) -> Bool {
+  any first: Swing {
+    first.is_one_movement(log) and first.start == @start and ends_in_time(log, first.end, @end)
+  }
+}
+
 // No two headings from `first` to `last` are as much as 15° apart.
 pub spec fn holds_heading(log: [Sample], first: Int, last: Int) -> Bool {
   0 <= first <= last < log.size and every a in first..=last {

@@ -309,6 +309,11 @@ pub fn find(log: [Sample]) -> List<Turn> {
     if turn.is_narrow_gybe(log) { turn.changes_course(log) }
   }
 
+  // No turn includes a swing that begins after its 60 seconds of hanging.
+  claim every turn in result {
+    if samples.is_in_time_order(log) { turn.hangs_briefly(log) }
+  }
+
   // No plain tack or gybe is missed, wherever it is in the log.
   claim every plain: PlainTurn {
     if plain.is_in(log) {

@@ -22,6 +22,7 @@
 16. Without `--recovery`, or with 0, no recovery has added time, so the option has no effect on any list or comparison.
 17. Neither turn is ranked when one cuts off the other's recovery.
 18. No completed gybe under 40° is listed unless its mean heading changed by 15°.
+19. No turn includes a swing that begins after its 60 seconds of hanging.
 
 ## Other rules
 Reading
@@ -37,7 +38,9 @@ Reading
 Finding turns
 - The heading has to swing by 15°, plus 1° for each second that it takes.
 - The swing has to come within 20° of head to wind, or 10° of dead downwind, by the mean wind of both the 10 seconds before it and the 10 after.
-- A boat may hang there for 60 seconds in a tack, or 10 in a gybe, and still make one turn. A gybe has 60 too if it goes on from within 5° of dead downwind.
+- A boat may pause there between swings for 60 seconds in a tack, or 10 in a gybe, and still make one turn. A gybe has 60 too if it goes on from within 5° of dead downwind.
+- The whole hang also lasts at most 60 seconds from the end of the turn's first swing. Those are exact, and don't run on to the next sample. A swing that begins by then counts whole, and a later one is no part of the turn, though it may begin another.
+- A tack that's still hanging then is stalled, and its turning ends with the last swing that counted. A gybe is no turn if only that limit keeps its next swing out of it.
 - Within 10° of dead downwind, a gybe has to change sides by the mean heading over 10 seconds too.
 - The hanging is over once the boat stays further than that from the wind for 10 seconds, even if it got there slowly or by a shift. A tack's turning then ends where those seconds begin.
 - A turn that goes back to its old tack from there is aborted. A tack that stays there is stalled, and is listed with the aborted turns.

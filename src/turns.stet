@@ -17,6 +17,9 @@ pub table Kind | axis: Int   | zone: Int   | max_pause: Duration {
   gybe         | half_circle | 10 * degree | 10s
 }
 
+// Each swing starts a new pause, so this limits them all together, from the end of the first swing.
+const max_hang = 60s
+
 // This close to dead downwind, the instruments can't tell which gybe the boat is on.
 const square = 5 * degree
 
@@ -159,20 +162,28 @@ fn Attempt.max_pause(self, log: [Sample], next: Swing?) -> Duration {
   if goes_on_from_square { Kind.tack.max_pause } else { @kind.max_pause }
 }
 
-// Where the attempt ends, after any more swings that the boat makes from hanging in mid-turn.
-fn Attempt.end(self, log: [Sample], first_swing: Swing) -> Size {
+// Where the attempt ends, after any more swings that the boat makes from hanging in mid-turn, and
+// whether it would have gone on but for `max_hang`.
+fn Attempt.end(self, log: [Sample], first_swing: Swing) -> (Size, Bool) {
   require first_swing.end < log.size
-  claim first_swing.end <= result < log.size
-  claim has_no_gap(log, first_swing.end, result)
-  claim if @past_wind(log, first_swing.end).abs() > @kind.zone { result == first_swing.end }
-  claim every plain: PlainTurn {
-    if plain.is_in(log) and first_swing.end < plain.start { result < plain.start }
+  claim first_swing.end <= result.0 < log.size
+  claim has_no_gap(log, first_swing.end, result.0)
+  claim if samples.is_in_time_order(log) { ends_in_time(log, first_swing.end, result.0) }
+  claim if @past_wind(log, first_swing.end).abs() > @kind.zone {
+    result.0 == first_swing.end and not result.1
   }
 
+  claim every plain: PlainTurn {
+    if plain.is_in(log) and first_swing.end < plain.start { result.0 < plain.start }
+  }
+
+  hang_began = log[first_swing.end].time
   var end = first_swing.end
   loop {
+    invariant if samples.is_in_time_order(log) { ends_in_time(log, first_swing.end, end) }
+
     past = @past_wind(log, end)
-    if past.abs() > @kind.zone { return end }
+    if past.abs() > @kind.zone { return (end, false) }
     next = swings.next(log, end)
     limit = samples.reach_ahead(log, end, @max_pause(log, next))
     prove every plain: PlainTurn {
@@ -185,11 +196,14 @@ fn Attempt.end(self, log: [Sample], first_swing: Swing) -> Size {
     // but a boat on a run needn't have been gybing at all.
     last = if next is some(swing) { samples.reach_back(log, swing.start, wind_span) } else { limit }
     if @kind.first_clear(log, end, min(limit, last)) is some(clear) {
-      return if @kind is :tack { clear } else { end }
+      if @kind is :gybe { return (end, false) }
+      if log[clear].time - hang_began > max_hang { return (end, true) }
+      return (clear, false)
     }
 
-    swing = next else return end
-    if swing.start > limit { return end }
+    swing = next else return (end, false)
+    if swing.start > limit { return (end, false) }
+    if log[swing.start].time - hang_began > max_hang { return (end, true) }
     to_beam = if swing.direction == @direction { right_angle - past } else { right_angle + past }
     whole = swing.follow(log, to_beam)
     prove every plain: PlainTurn {
@@ -241,6 +255,10 @@ fn follow(log: [Sample], onset: Swing) -> (Turn?, Size) {
   claim if result.0 is some(turn) { turn.start == onset.start and turn.end == result.1 }
   claim if result.0 is some(turn) { not turn.is_only_a_yaw(log) }
   claim if result.0 is some(turn) and turn.is_narrow_gybe(log) { turn.changes_course(log) }
+  claim if result.0 is some(turn) and samples.is_in_time_order(log) and onset.is_one_movement(log) {
+    turn.hangs_briefly(log)
+  }
+
   claim if result.0 is some(turn) {
     turn.ends_as_named(log, wind_before(log, turn.start), wind_after(log, turn.end))
       and turn.kind.nears_wind(log, turn.start, turn.end, wind_before(log, turn.start))
@@ -263,7 +281,8 @@ fn follow(log: [Sample], onset: Swing) -> (Turn?, Size) {
   proof reaches_from_start(log, swing, attempt.kind, wind_before(log, swing.start))
   proof reaches_from_end(log, swing, attempt.kind, wind_after(log, swing.end))
 
-  end = attempt.end(log, swing)
+  (end, hangs_too_long) = attempt.end(log, swing)
+  if hangs_too_long and attempt.kind is :gybe { return (none, end) }
   outcome = attempt.outcome(log, swing.start, end) else return (none, end)
   turn = Turn { kind: attempt.kind, outcome, direction: swing.direction, start: swing.start, end }
   if turn.may_be_a_yaw(log) { return (none, end) }

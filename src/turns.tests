@@ -221,6 +221,43 @@ test "a tack that hangs head to wind is one turn" {
   expect_turns(45.0, [(5, 45.0, 0.0), (pause, 0.0, 0.0), (5, 45.0, 0.0)], expected)
 }
 
+test "the last swing has to begin within 60 seconds of the first, however short each pause is" {
+  (kind, delay, outcome, start, end) = each(
+    (Kind.tack, 0us, Outcome.completed, 40, 110),
+    (Kind.tack, 1us, Outcome.stalled, 40, 103),
+    (Kind.gybe, 0us, Outcome.completed, 40, 110),
+    (Kind.gybe, 1us, Outcome.completed, 106, 110),  // The last swing changes sides by itself.
+  )
+  var boat = Boat { heading: F64(kind.axis) / 1e6 - 45.0 }
+  boat.sail(40)
+  boat.sail(6, turn: 54.0)
+  for yaw in 0..19 {
+    boat.sail(2)
+    boat.sail(1, turn: [-18.0, 18.0][yaw % 2])
+  }
+
+  boat.sail(3)
+  boat.now += delay
+  boat.sail(4, turn: 54.0)
+  boat.sail(40)
+
+  expect find(boat.log) == [Turn { kind, outcome, direction: :right, start, end }]
+}
+
+test "a tack has to be eased out of within those 60 seconds too" {
+  (pause, outcome, end) = each((7, Outcome.completed, 105), (8, Outcome.stalled, 87))
+  var boat = Boat {}
+  boat.sail(40)
+  boat.sail(5, turn: 35.0)
+  boat.sail(40)
+  boat.sail(2, turn: 20.0)
+  boat.sail(pause)
+  boat.sail(35, turn: 35.0)
+  boat.sail(20)
+
+  expect find(boat.log) == [Turn { kind: :tack, outcome, direction: :right, start: 40, end }]
+}
+
 test "a tack that's eased out of isn't stalled" {
   expect_turns(45.0, [(6, 60.0, 0.0), (30, 30.0, 0.0)], "completed tack")
 }

@@ -1,5 +1,6 @@
 // Runs the real main with --by.
 import server/scenarios { CommandResult, run_command, write_file }
+import ./boat { Boat }
 import ./main as tool
 import ./outings { Leg, outing, spaced }
 
@@ -109,5 +110,38 @@ test "any other grouping is a wrong option" with scenarios {
   with_tool(() => {
     run = run_command("- --by {each("crew", "Side", "''", "")}", input: spaced(9.0, []).csv())
     expect run.exit_code == 2 and run.stdout == "" and run.stderr.contains("--by")
+  })
+}
+
+const warning = "tack-cost: a difference between sides can come from the instruments, so check their calibration\n"
+
+// Tacks that are all sailed alike, logged with a wind direction that's `error` degrees out.
+fn alike(tacks: Int, error: Int, wind_speed: F64 = 12.0) -> Text {
+  var boat = Boat { heading: 45.0, wind: F64(90 + error), wind_speed }
+  for tack in 0..tacks {
+    boat.sail(40)
+    boat.maneuver([90.0, -90.0][tack % 2])
+  }
+
+  boat.sail(31)
+  boat.csv()
+}
+
+test "a side that's called clearly worse comes with a warning" with scenarios {
+  expected = """
+    12 turns in 871 samples
+
+    Tacks in 10 to 15 knots
+    Group      Turns  Wind  Entry  Turning  Recovery   Loss    Low   High  Verdict
+    starboard      6  12.0   0.0m     0.0m      9.6m   9.6m   9.6m   9.6m  benchmark
+    port           6  12.0   0.0m     2.8m     19.1m  21.9m  21.9m  21.9m  clearly worse
+
+    Wind (knots), Loss and its three phases are medians. Low to High is the likely range of the median
+    loss. A group is clearly worse if its whole range is above that of the benchmark.
+
+    """
+  with_tool(() => {
+    expect run_command("--by side -", input: alike(tacks: 12, error: 3))
+      == CommandResult { stdout: expected, stderr: warning }
   })
 }

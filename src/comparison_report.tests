@@ -145,3 +145,25 @@ test "a side that's called clearly worse comes with a warning" with scenarios {
       == CommandResult { stdout: expected, stderr: warning }
   })
 }
+
+test "there's one warning just if a side is called clearly worse, in any band or format"
+    with scenarios {
+  (light, fresh) = (each(0, 3), each(0, -3))
+  tacks = each(9, 10)
+  with_tool(() => {
+    write_file("light.csv", alike(tacks, error: light, wind_speed: 8.0))
+    write_file("fresh.csv", alike(tacks, error: fresh))
+    write_log("blue/day.csv", 17.0, List.filled(5, Leg.tack(8, 4.0)))
+    write_log("red/day.csv", 18.0, List.filled(5, Leg.tack(12, 2.0)))
+
+    for by in ["side", "log", "folder"] {
+      for format in ["", "--csv"] {
+        run = run_command("--by {by} {format} light.csv fresh.csv blue/day.csv red/day.csv")
+        is_side_worse = tacks == 10 and (light, fresh) != (0, 0)
+        expect run.stdout.contains("clearly worse\n") == (by != "side" or is_side_worse)
+        expect run.stderr == if by == "side" and is_side_worse { warning } else { "" }
+        expect run.exit_code == 0
+      }
+    }
+  })
+}

@@ -89,6 +89,10 @@ the **benchmark**. Another is "clearly worse" if its Low is above the benchmark'
 The verdict is a rule of thumb. It doesn't allow for sea state, or for wind within a band, so look at the
 Wind column too, or try narrower bands.
 
+A difference between sides can come from the instruments: a wind direction that's always 3° out can make
+identical tacks lose 9.6m from one side and 21.9m from the other. So whenever `--by side` calls a side clearly
+worse, it warns once on standard error to check their calibration. The output and exit code aren't affected.
+
 ## The log
 It's CSV with a header. Columns may be in any order and case, and others are ignored.
 

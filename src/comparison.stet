@@ -153,6 +153,8 @@ pub fn verdicts(rows: [Row]) -> List<Verdict> {
   judged
 }
 
+pub fn Standings.has_clearly_worse(self) -> Bool { verdicts(@rows).has(:clearly_worse) }
+
 // The sections are in the order that they have in `listed`.
 pub fn compare(log_names: [Text], listed: [LoggedTurn], by: Grouping) -> List<Standings> {
   // Each turn has just one row, since no section or group comes twice.

@@ -11,6 +11,9 @@ import ./ranking
 import ./report
 import ./samples
 
+const side_warning =
+  "a difference between sides can come from the instruments, so check their calibration"
+
 // Ranks the tacks and gybes in a yacht's logs by the distance that each one lost.
 data Options {
   logs: Logs,                     // CSV with time, heading, speed, wind_direction and wind_speed
@@ -133,6 +136,10 @@ fn main() -> u8 {
 
   output = if options.by is some(by) {
     compared = comparison.compare(analyses.map(analysis => analysis.name), turns, by)
+    if by is :side and compared.any(standings => standings.has_clearly_worse()) {
+      io.print_error("tack-cost: {side_warning}")
+    }
+
     if options.csv {
       comparison_report.spreadsheet(compared)
     } else {

@@ -1,7 +1,7 @@
 # Notes
 
 ## Open questions
-- What should `--recovery` do if the next turn starts in the added time? Running on would break rule 3, and a figure for less time would break rule 14. For now the recovery ends where that turn starts, and both turns are back to back.
+None.
 
 ## Rules that must always hold
 1. A wind shift without a change of heading never counts as a turn.
@@ -73,7 +73,7 @@ Longer recoveries
 - Everything that depends on a recovery's end uses the new one: its seconds and meters, the loss, Lowest, the wind after it, and the next turn's entry and 25 seconds.
 - At the first sample of the added time that's past a beam reach, by the wind before the maneuver, the recovery ends with "went on to another leg". Exactly 90° isn't past. The speed was regained, so a turn that starts there or just after doesn't cut it off.
 - If a gap or the log's end comes before the time is up, the recovery ends at the last sample before it, with "the log breaks off".
-- If the next turn begins swinging before the time is up, the recovery ends there, and is cut off. If it begins at the very sample where the time is up, the recovery is whole.
+- If the next turn begins swinging before the time is up, the recovery ends there, and both turns are back to back. If it begins at the very sample where the time is up, the recovery is whole.
 
 Listing
 - A turn's wind strength is the mean over the 20 seconds before its entry, to a tenth of a knot. 10.0 is in the band from 10 to 15.

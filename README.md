@@ -118,14 +118,24 @@ longer with `--recovery`. The **loss** is how much further upwind (downwind, for
 have been by then, had it carried on as in the 20 steady seconds before the entry. [NOTES.md](NOTES.md)
 has the finer rules.
 
+If the next turn starts in under 90 seconds, while the boat is still recovering, both are **back to back**,
+and neither is ranked. The speed to regain carries along a series of back-to-back tacks, or of gybes.
+A turn may hang near the wind for 60 seconds in all. After that a tack is stalled, and a gybe is no turn.
+
 A loss is measured along the direction midway between the mean winds before and after the maneuver.
 If those differ by more than 10°, the turn gets no figure, and the reason is "the wind shifted". A wind
 instrument that reads over 10° differently on each tack looks the same as a shift. Within that
 limit a shift can still move a figure. For a tack at 8 knots, each degree between the two means can be
 worth about a meter, or 2 m with `--recovery 40`, or 4.5 m with `--recovery 90`.
 
-Waves yaw a boat on a run, so an aborted gybe of under 25° isn't counted as a turn. A bigger yaw can
-still look like an aborted turn.
+Waves yaw a boat on a run, so an aborted gybe of under 25° isn't counted as a turn. Nor is a completed gybe
+of under 40°, unless the log has all of the 10 seconds on each side, and their mean headings are at least 15° apart.
+
+## Limits
+- These rules can miss a narrow gybe, and a tack made before full speed can still look cheap.
+- Speed and wind readings are trusted, even if offset, spiking or stuck, and the wind afterward may be one reading.
+- A tack onto a reach is ranked, and a late dip in speed is only charged with `--recovery`.
+- A big yaw can still look like a turn. After minutes dead downwind, the last swings can be a gybe of their own.
 
 ## What's proved
 The proofs cover the work between reading a log and printing the result. They take every reading that's
@@ -146,6 +156,9 @@ to be in order of time. A gap is more than 5 seconds between two of them.
   tack ends exactly downwind or a gybe exactly upwind. If the wind is the same before and after, a
   completed turn put the bow or stern right through it.
 - No aborted gybe is found or listed unless its heading gets at least 25° from where it began.
+- No completed gybe under 40° is found or listed unless its mean heading changed by 15°, from a whole 10 seconds
+  before its turning to a whole 10 after.
+- No turn includes a swing that begins over 60 seconds after the end of its first.
 
 **Plain turns are never missed** (src/plain_turns.stet). Each is found as a completed turn of the right
 kind, with its ends less than 15 seconds out. A turn is plain if all this is true, with no gap:
@@ -160,13 +173,15 @@ kind, with its ends less than 15 seconds out. A turn is plain if all this is tru
 - The entry reaches back 5 seconds, unless a gap, the log's start or the last maneuver is nearer.
 - If the speed is regained, the recovery ends then or when the `--recovery` seconds are up, whichever is
   later. So 0 adds no time. Only a beam reach, a gap, the log's end or the next turn cuts the added time short.
+- The speed to regain is 95% of the turn's own beforehand. If it's back to back with the last maneuver, of the
+  same kind and with no gap between, it's the higher of that and what the last had to regain.
+- If the next turn starts under 90 seconds after the turning ends, before the speed is regained and before any
+  gap or beam reach, it cuts off the recovery there. Neither turn has a figure or rank when one cuts off the
+  other's recovery.
 - The same turns are found whatever `--recovery` is.
 - A turn is back to back, with no figure or rank, if it starts within 25 seconds of the end of an earlier
   maneuver. Otherwise it's back to back only in the cases that NOTES.md gives, as when the next turn cuts
   off its recovery.
-
-Where a recovery ends if the speed isn't regained is only tested. It can end too early, and then a turn that
-starts before the speed is back may still be ranked (bug 1 in [REVIEWS.md](REVIEWS.md)).
 
 **Losses** (src/loss_rules.stet)
 - A turn only has a loss figure if its entry follows 20 seconds with no gap, at 1 knot or more, in which
@@ -214,10 +229,11 @@ starts before the speed is back may still be ranked (bug 1 in [REVIEWS.md](REVIE
 - That turns which aren't plain are found, such as aborted tacks, aborted gybes of 25° or more and turns
   in quick succession, and where their turning begins and ends.
 - That a turn with a pause in it is found only once.
-- That a yaw through dead downwind isn't listed as a completed gybe. Some are (bug 2 in REVIEWS.md).
+- That a tack which hangs too long is listed as stalled, and that such a gybe is no turn.
+- That a boat which holds its course on a run, yawing up to 12° each way, makes no turn when the wind shifts.
 - That a recovery outlasts the dip in speed.
-- Where a recovery ends if the speed isn't regained, that `--recovery` doesn't move that end, and which
-  reason is shown for it.
+- Where a recovery ends if the speed isn't regained and no turn cuts it off, that `--recovery` adds no time
+  to it, and which reason is shown for it.
 - That the meters agree with hand calculation and with a ghost boat's dead reckoning, and that a crew
   that loses more speed never shows a smaller loss.
 - That moving north changes nothing in the analysis, and that a long gap makes two logs of one.

@@ -66,6 +66,12 @@ fn regain_speed(
     is_judged_rightly(log, turn, result.0, result.1, speed, wind)
   }
 
+  claim if has_next
+      and samples.is_in_time_order(log)
+      and is_still_recovering(log, turn, speed, wind) {
+    result.0 == log.size - 1 and result.1 is :cut_short
+  }
+
   target = (speed * regained_percent).div(100, :up)
   limit = reach_ahead(log, turn.end, max_recovery)
   for at in turn.end..limit + 1 {
@@ -117,6 +123,12 @@ fn recover(
   claim if result.1 is :regained { log[result.0].time - log[turn.end].time >= min_recovery }
   claim if samples.is_in_time_order(log) {
     ends_rightly(log, turn, result.0, result.1, speed, wind, min_recovery)
+  }
+
+  claim if has_next
+      and samples.is_in_time_order(log)
+      and is_still_recovering(log, turn, speed, wind) {
+    result.0 == log.size - 1 and result.1 is :cut_short
   }
 
   // No time is added unless some is asked for, and the speed is regained.

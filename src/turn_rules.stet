@@ -112,6 +112,7 @@ pub proof fn wandering_is_no_turn(log: [Sample], first: Size, last: Size) {
   require samples.is_in_time_order(log) and wanders(log, first, last)
   claim every turn in find(log) { turn.start < first or turn.end > last }
 
+  // Steps of at most 1° a second add up to no lead, so there's no swing.
   prove every start in first..=last {
     every end in start..=last {
       (swings.turned(log, end) - swings.turned(log, start)).abs()

@@ -180,8 +180,6 @@ fn Attempt.end(self, log: [Sample], first_swing: Swing) -> (Size, Bool) {
   hang_began = log[first_swing.end].time
   var end = first_swing.end
   loop {
-    invariant if samples.is_in_time_order(log) { ends_in_time(log, first_swing.end, end) }
-
     past = @past_wind(log, end)
     if past.abs() > @kind.zone { return (end, false) }
     next = swings.next(log, end)
@@ -210,7 +208,6 @@ fn Attempt.end(self, log: [Sample], first_swing: Swing) -> (Size, Bool) {
       if plain.is_in(log) and end < plain.start { whole.end < plain.start }
     } by {
       search_meets_it(log, plain, end)
-      prove swing.start < plain.first
       earlier_swing_ends_first(log, plain, whole)
     }
 

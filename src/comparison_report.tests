@@ -1,22 +1,16 @@
 // Runs the real main with --by.
 import server/scenarios { CommandResult, run_command, write_file }
 import ./boat { Boat }
-import ./main as tool
+import ./commands { comparison_legend, with_tool }
 import ./outings { Leg, outing, spaced }
 
 const csv_header = "section,group,turns,wind_knots,entry_meters,turning_meters,recovery_meters,"
   + "loss_meters,low_meters,high_meters,verdict"
 
-fn with_tool(scene: fn()) { scenarios.run(tool.main, autostart: false, scene) }
-
 fn write_log(name: Str, wind_speed: F64, turns: [Leg]) {
   var boat = spaced(wind_speed, turns)
   boat.log.truncate(boat.log.size - 2)
   write_file(name, boat.csv())
-}
-
-fn expect_rows(arguments: Str, rows: [Str]) {
-  expect run_command(arguments) == CommandResult { stdout: "{csv_header}\n{rows.join("\n")}\n" }
 }
 
 test "two crews are compared by folder" with scenarios {
@@ -33,9 +27,7 @@ test "two crews are compared by folder" with scenarios {
     Group  Turns
     red/       1
 
-    Wind (knots), Loss and its three phases are medians. Low to High is the likely range of the median
-    loss. A group is clearly worse if its whole range is above that of the benchmark.
-
+    {comparison_legend}
     """
   with_tool(() => {
     write_log("red/mon.csv", 11.0, [:tack(10, 3.0), :tack(12, 2.5), :tack(12, 2.0), :luff])
@@ -64,10 +56,13 @@ test "one log's sides are too close to call if their ranges touch" with scenario
       :tack(12, 2.0),
     ])
 
-    expect_rows("--by side --csv day.csv", [
+    expected = [
+      csv_header,
       "Tacks in 10 to 15 knots,starboard,5,12.0,0.0,0.1,4.5,4.6,2.8,6.6,benchmark",
       "Tacks in 10 to 15 knots,port,5,12.0,0.0,2.7,6.4,9.1,6.6,11.4,too close to call",
-    ])
+    ]
+    expect run_command("--by side --csv day.csv")
+      == CommandResult { stdout: expected.join("\n") + "\n" }
   })
 }
 
@@ -85,14 +80,17 @@ test "logs are compared in narrow bands, with no row for a log that has no turns
     late = outing(11.0, [:hold(10), :tack(10, 3.0), :hold(30), :tack(10, 3.0), :hold(26)])
     write_file("c.csv", late.csv())
 
-    expect_rows("--by log --band 2 --csv b.csv quiet.csv run.csv a.csv c.csv", [
+    expected = [
+      csv_header,
       "Tacks in 10 to 12 knots,c.csv,1,11.0,0.0,1.2,5.4,6.6,,,too few turns",
       "Tacks in 12 to 14 knots,b.csv,2,12.5,0.0,0.2,4.5,4.7,,,too few turns",
       "Tacks in 12 to 14 knots,a.csv,2,13.5,0.0,0.2,4.5,4.7,,,too few turns",
       "Gybes in 14 to 16 knots,run.csv,2,15.0,0.0,-0.4,2.6,2.2,,,too few turns",
       "Back-to-back turns,run.csv,1,,,,,,,,",
       "Other turns with no loss figure,c.csv,1,,,,,,,,",
-    ])
+    ]
+    expect run_command("--by log --band 2 --csv b.csv quiet.csv run.csv a.csv c.csv")
+      == CommandResult { stdout: expected.join("\n") + "\n" }
   })
 }
 
@@ -136,9 +134,7 @@ test "a side that's called clearly worse comes with a warning" with scenarios {
     starboard      6  12.0   0.0m     0.0m      9.6m   9.6m   9.6m   9.6m  benchmark
     port           6  12.0   0.0m     2.8m     19.1m  21.9m  21.9m  21.9m  clearly worse
 
-    Wind (knots), Loss and its three phases are medians. Low to High is the likely range of the median
-    loss. A group is clearly worse if its whole range is above that of the benchmark.
-
+    {comparison_legend}
     """
   with_tool(() => {
     expect run_command("--by side -", input: alike(tacks: 12, error: 3))

@@ -1,22 +1,13 @@
 // Runs the real main with `--recovery`.
 import server/scenarios { CommandResult, run_command, write_file }
 import ./boat { Boat }
-import ./main as tool
-
-fn with_tool(scene: fn()) { scenarios.run(tool.main, autostart: false, scene) }
+import ./commands { comparison_legend, expect_rows, list_legend, with_tool }
 
 // Saves the log up to this moment, with a sample every `interval` seconds.
 fn save(name: Str, take boat: Boat, interval: Int = 2) {
   boat.sail(1)
   boat.log.retain(sample => sample.time.seconds() % interval == 0)
   write_file(name, boat.csv())
-}
-
-// The rows that `--csv` prints below its header.
-fn expect_rows(arguments: Str, rows: [Str]) {
-  run = run_command("--csv {arguments}")
-  expect run.exit_code == 0 and run.stderr == ""
-  expect run.stdout.lines()[1..] == rows
 }
 
 // The second tack comes out 15° low, and so has its speed back early.
@@ -52,9 +43,7 @@ test "a tack that comes out low is charged for it over 40 seconds" with scenario
     1  30    starboard  12.0   6.00    3.00    90°  5s   0.0m  10s   1.0m  40s  10.9m  11.9m
     2  120   port       12.0   6.00    4.00   105°  5s   0.0m  10s  -0.4m  40s  18.6m  18.2m
 
-    Wind, Speed (beforehand) and Lowest are in knots. Each phase shows how long it took and what it
-    lost. A loss is meters upwind for a tack and downwind for a gybe, and a negative one is a gain.
-
+    {list_legend}
     """
   with_tool(() => {
     save("day.csv", day(), interval: 1)
@@ -84,9 +73,7 @@ test "a comparison has the longer recovery, and one that was long enough as it w
     port           1  12.0   0.0m    -0.2m     11.4m  11.2m    -     -  too few turns
     starboard      1  12.0   0.0m     1.2m     10.8m  12.0m    -     -  too few turns
 
-    Wind (knots), Loss and its three phases are medians. Low to High is the likely range of the median
-    loss. A group is clearly worse if its whole range is above that of the benchmark.
-
+    {comparison_legend}
     """
   with_tool(() => {
     save("day.csv", day())
@@ -138,9 +125,7 @@ test "a mark or the log's end in the added time leaves no figure" with scenarios
     tack  mark.csv   30    starboard  12.0   6.00    4.00    90°     6s      10s       32s     -  went on to another leg
     tack  short.csv  230   starboard  12.0   6.00    4.00    90°     6s      10s       38s     -  the log breaks off
 
-    Wind, Speed (beforehand) and Lowest are in knots. Each phase shows how long it took and what it
-    lost. A loss is meters upwind for a tack and downwind for a gybe, and a negative one is a gain.
-
+    {list_legend}
     """
   with_tool(() => {
     var mark = tack(start: 0, seconds: 10)

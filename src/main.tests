@@ -1,8 +1,7 @@
 // These tests run the real main on a simulated machine.
-import server/scenarios { CommandResult, run_command }
+import server/scenarios { CommandResult, run_command, write_file }
 import ./boat { Boat }
-
-const header = "time,hdg,bsp,twd,tws\n"
+import ./commands { expect_rows, list_legend, log_header, with_tool }
 
 // A session with something for every section.
 fn practice() -> Text {
@@ -21,10 +20,6 @@ fn practice() -> Text {
   boat.maneuver(90.0)
   boat.sail(10)
   boat.csv()
-}
-
-fn with_tool(scene: fn()) {
-  scenarios.run(main, autostart: false, files: [("practice.csv", practice())], scene)
 }
 
 test "a session's report" with scenarios {
@@ -53,11 +48,11 @@ test "a session's report" with scenarios {
     Turn  Time  From       Wind  Speed  Lowest  Angle  Entry  Turning  Recovery  Loss
     tack  0     starboard  12.0   8.00    4.00    90°     0s      10s       18s     -  no steady sailing before it
 
-    Wind, Speed (beforehand) and Lowest are in knots. Each phase shows how long it took and what it
-    lost. A loss is meters upwind for a tack and downwind for a gybe, and a negative one is a gain.
-
+    {list_legend}
     """
   with_tool(() => {
+    write_file("practice.csv", practice())
+
     expect run_command("practice.csv") == CommandResult { stdout: expected }
   })
 }
@@ -76,12 +71,16 @@ test "the same list as CSV" with scenarios {
     "Other turns with no loss figure,,0,tack,completed,starboard,12.0,8.00,4.00,90,0,10,18,,,,,no steady sailing before it",
   ]
   with_tool(() => {
+    write_file("practice.csv", practice())
+
     expect run_command("practice.csv --csv") == CommandResult { stdout: expected.join("\n") + "\n" }
   })
 }
 
 test "the bands can be narrower" with scenarios {
   with_tool(() => {
+    write_file("practice.csv", practice())
+
     expect run_command("practice.csv --band 2").stdout.contains("Tacks in 12 to 14 knots")
     expect run_command("practice.csv --band 0").exit_code == 2
   })
@@ -89,10 +88,10 @@ test "the bands can be narrower" with scenarios {
 
 test "what's missing from a log is reported" with scenarios {
   with_tool(() => {
-    expect run_command("-", input: header) == CommandResult { stdout: "0 turns in 0 samples\n" }
+    expect run_command("-", input: log_header) == CommandResult { stdout: "0 turns in 0 samples\n" }
     expect run_command(
       "-",
-      input: header + "0,1,7,0,9\n0,1,7,0,9\n1,,7,0,9\n2,180,7,0,9\n3,359,7,0,9\n9,1,7,0,9\n",
+      input: log_header + "0,1,7,0,9\n0,1,7,0,9\n1,,7,0,9\n2,180,7,0,9\n3,359,7,0,9\n9,1,7,0,9\n",
     )
       == CommandResult {
         stdout: "0 turns in 3 samples\n",
@@ -109,22 +108,13 @@ test "what's missing from a log is reported" with scenarios {
 
 test "a log that's damaged or missing is refused" with scenarios {
   with_tool(() => {
-    expect run_command("-", input: header + "0,1,fast,0,9\n") == CommandResult {
+    expect run_command("-", input: log_header + "0,1,fast,0,9\n") == CommandResult {
       exit_code: 1,
       stderr: "tack-cost: line 2: speed should be knots from 0 to 200\n",
     }
 
     expect run_command("x")
       == CommandResult { exit_code: 2, stderr: "tack-cost: \"x\": no such file or folder\n" }
-  })
-}
-
-// The rows that `--csv` prints below its header.
-fn expect_rows(boat: Boat, rows: [Str]) {
-  with_tool(() => {
-    run = run_command("- --csv", input: boat.csv())
-    expect run.exit_code == 0 and run.stderr == ""
-    expect run.stdout.lines()[1..] == rows
   })
 }
 
@@ -142,9 +132,7 @@ test "a tack gets no figure if the wind shifts 20° just after its recovery" wit
     Turn  Time  From       Wind  Speed  Lowest  Angle  Entry  Turning  Recovery  Loss
     tack  30    starboard  12.0   8.00    4.00    90°     5s      10s       18s     -  the wind shifted
 
-    Wind, Speed (beforehand) and Lowest are in knots. Each phase shows how long it took and what it
-    lost. A loss is meters upwind for a tack and downwind for a gybe, and a negative one is a gain.
-
+    {list_legend}
     """
   with_tool(() => {
     expect run_command("-", input: boat.csv()) == CommandResult { stdout: expected }
@@ -158,9 +146,10 @@ test "a gybe gets no figure if the wind shifts 10.1° across north" with scenari
   boat.sail(15, gain: 2.0)
   boat.sail(31)
 
-  expect_rows(boat, [
+  expected = [
     "Other turns with no loss figure,,30,gybe,completed,port,12.0,8.00,6.00,60,5,10,12,,,,,the wind shifted",
-  ])
+  ]
+  with_tool(() => expect_rows("-", expected, input: boat.csv()))
 }
 
 test "a tack is still ranked if the wind shifts exactly 10°" with scenarios {
@@ -170,9 +159,10 @@ test "a tack is still ranked if the wind shifts exactly 10°" with scenarios {
   boat.sail(20, gain: 4.0)
   boat.sail(31)
 
-  expect_rows(boat, [
+  expected = [
     "Tacks in 10 to 15 knots,1,30,tack,completed,starboard,12.0,8.00,4.00,100,5,10,18,0.0,-0.6,13.1,12.5,",
-  ])
+  ]
+  with_tool(() => expect_rows("-", expected, input: boat.csv()))
 }
 
 test "an aborted or stalled tack stays with the aborted turns if the wind shifts" with scenarios {
@@ -183,9 +173,10 @@ test "an aborted or stalled tack stays with the aborted turns if the wind shifts
   boat.sail(5, turn: back)
   boat.sail(90)
 
-  expect_rows(boat, [
+  expected = [
     "Aborted turns,,30,tack,{outcome},starboard,12.0,8.00,8.00,45,5,{seconds},0,,,,,the wind shifted",
-  ])
+  ]
+  with_tool(() => expect_rows("-", expected, input: boat.csv()))
 }
 
 // What a logger that takes plain means wrote every 2 seconds, while the boat held due north.
@@ -197,7 +188,7 @@ const averaged_headings = [
 ]
 
 test "a log of headings averaged across north is refused" with scenarios {
-  var input: Text = header
+  var input: Text = log_header
   for at, heading in averaged_headings { input += "{at * 2},{heading},6,42,12\n" }
 
   with_tool(() => {
@@ -248,9 +239,8 @@ test "an aborted gybe is listed at 25°, but not at 24°" with scenarios {
   boat.sail(10, gain: 1.0)
   boat.sail(31)
 
-  expect_rows(boat, [
-    "Aborted turns,,78,gybe,aborted,port,12.0,8.00,7.00,25,5,8,6,0.0,0.3,1.9,2.2,",
-  ])
+  expected = ["Aborted turns,,78,gybe,aborted,port,12.0,8.00,7.00,25,5,8,6,0.0,0.3,1.9,2.2,"]
+  with_tool(() => expect_rows("-", expected, input: boat.csv()))
 }
 
 test "a gybe just after some waves keeps its rank" with scenarios {
@@ -261,7 +251,8 @@ test "a gybe just after some waves keeps its rank" with scenarios {
   boat.sail(10, gain: 2.0)
   boat.sail(31)
 
-  expect_rows(boat, [
+  expected = [
     "Gybes in 10 to 15 knots,1,40,gybe,completed,port,12.0,8.00,6.00,37,5,8,8,-0.1,3.0,4.9,7.8,",
-  ])
+  ]
+  with_tool(() => expect_rows("-", expected, input: boat.csv()))
 }

@@ -1,17 +1,8 @@
 // Tries tacks that come before the boat has its speed back from the last.
 import server/scenarios { CommandResult, run_command, write_file }
 import ./boat { Boat }
-import ./main as tool
+import ./commands { expect_rows, list_legend, with_tool }
 import ./ranking
-
-fn with_tool(scene: fn()) { scenarios.run(tool.main, autostart: false, scene) }
-
-// The rows that `--csv` prints below its header.
-fn expect_rows(arguments: Str, rows: [Str]) {
-  run = run_command("--csv {arguments}")
-  expect run.exit_code == 0 and run.stderr == ""
-  expect run.stdout.lines()[1..] == rows
-}
 
 // Two tacks with `rest` seconds between them. The boat settles a knot slower after the first.
 fn lull(start: Int, rest: Int) -> Boat {
@@ -70,9 +61,7 @@ test "tacks that each cut off the last one's recovery are all back to back" with
     tack  200   starboard   8.0   5.51    3.39    90°     0s      10s       60s     -
     tack  270   port        8.0   5.51    3.39    90°     0s      10s       64s     -
 
-    Wind, Speed (beforehand) and Lowest are in knots. Each phase shows how long it took and what it
-    lost. A loss is meters upwind for a tack and downwind for a gybe, and a negative one is a gain.
-
+    {list_legend}
     """
   with_tool(() => {
     expect run_command("-", input: drill(tacks: 4, rest: 60).csv())

@@ -1,11 +1,7 @@
 // Runs the real main on several logs at once.
 import server/scenarios { CommandResult, run_command, write_file }
-import ./main as tool
+import ./commands { list_legend, log_header, with_tool }
 import ./outings { outing, spaced }
-
-const header = "time,hdg,bsp,twd,tws\n"
-
-fn with_tool(scene: fn()) { scenarios.run(tool.main, autostart: false, scene) }
 
 test "two logs make one list, with ties in the order of the logs given" with scenarios {
   expected = """
@@ -23,9 +19,7 @@ test "two logs make one list, with ties in the order of the logs given" with sce
     tack  wed.csv  1080  port       12.0   6.00    4.00    40°  6s   0.0m  12s   0.4m  10s   3.6m  4.0m
     tack  mon.csv  128   starboard  13.0   6.00    4.00    40°  6s   0.0m  12s   0.4m  10s   3.6m  4.0m
 
-    Wind, Speed (beforehand) and Lowest are in knots. Each phase shows how long it took and what it
-    lost. A loss is meters upwind for a tack and downwind for a gybe, and a negative one is a gain.
-
+    {list_legend}
     """
   with_tool(() => {
     wed = outing(
@@ -76,15 +70,16 @@ test "a name with a comma or a quote is one cell of the CSV" with scenarios {
   with_tool(() => {
     write_file(`a,"b".csv`, spaced(12.0, [:tack(10, 3.0)]).csv())
 
-    expect run_command(`--csv 'a,"b".csv' -`, input: header).stdout.contains(`,1,"a,""b"".csv",30,`)
+    expect run_command(`--csv 'a,"b".csv' -`, input: log_header).stdout
+      .contains(`,1,"a,""b"".csv",30,`)
   })
 }
 
 test "each warning names its log" with scenarios {
   with_tool(() => {
-    write_file("a.csv", header + "0,1,7,0,9\n0,1,7,0,9\n")
+    write_file("a.csv", log_header + "0,1,7,0,9\n0,1,7,0,9\n")
 
-    expect run_command("a.csv -", input: header + "0,1,7,0,9\n9,1,7,0,9\n") == CommandResult {
+    expect run_command("a.csv -", input: log_header + "0,1,7,0,9\n9,1,7,0,9\n") == CommandResult {
       stdout: "0 turns in 3 samples from 2 logs\n",
       stderr: """
         tack-cost: a.csv: rows left out for a repeated time: 1
@@ -98,7 +93,7 @@ test "each warning names its log" with scenarios {
 test "the first log that's damaged or missing stops the run, and is named" with scenarios {
   with_tool(() => {
     write_file("mon.csv", spaced(12.0, [:tack(10, 3.0)]).csv())
-    write_file("tue.csv", header + "5,45,6,0,12\n4,45,6,0,12\n")
+    write_file("tue.csv", log_header + "5,45,6,0,12\n4,45,6,0,12\n")
 
     expect run_command("mon.csv tue.csv missing.csv") == CommandResult {
       exit_code: 1,

@@ -2,15 +2,7 @@
 import math { tau }
 import server/scenarios { CommandResult, run_command, write_file }
 import ./boat { Boat }
-import ./main as tool
-
-const legend = """
-  Wind, Speed (beforehand) and Lowest are in knots. Each phase shows how long it took and what it
-  lost. A loss is meters upwind for a tack and downwind for a gybe, and a negative one is a gain.
-
-  """
-
-fn with_tool(scene: fn()) { scenarios.run(tool.main, autostart: false, scene) }
+import ./commands { expect_rows, list_legend, with_tool }
 
 test "a wind shift in waves is no gybe, but a narrow gybe is" with scenarios {
   expected = """
@@ -20,7 +12,7 @@ test "a wind shift in waves is no gybe, but a narrow gybe is" with scenarios {
     #  Log         Time  From  Wind  Speed  Lowest  Angle      Entry    Turning   Recovery  Loss
     1  narrow.csv  1030  port  12.0   8.00    6.00    30°  5s   0.0m  6s   2.5m  8s   4.8m  7.3m
 
-    {legend}
+    {list_legend}
     """
   with_tool(() => {
     var shift = Boat { heading: 172.0 }
@@ -60,7 +52,7 @@ test "a yaw beside a gap is no gybe, so the real one keeps its rank" with scenar
     #  Time  From  Wind  Speed  Lowest  Angle      Entry    Turning   Recovery   Loss
     1  110   port  12.0   8.00    6.00    48°  5s  -0.1m  8s   5.5m  8s  11.0m  16.4m
 
-    {legend}
+    {list_legend}
     """
   var boat = Boat { heading: 172.0 }
   for at in 0..88 {
@@ -113,7 +105,7 @@ test "five minutes head to wind are one stalled tack, though the bow swings" wit
     Turn          Time  From       Wind  Speed  Lowest  Angle  Entry  Turning  Recovery  Loss
     stalled tack  60    starboard  12.0   6.00    0.50    60°     5s      69s       90s     -  speed not regained
 
-    {legend}
+    {list_legend}
     """
   var boat = Boat { heading: 45.0, speed: 6.0, wind: 90.0 }
   boat.sail(60)
@@ -150,8 +142,6 @@ test "two minutes yawing dead downwind are no gybe, but a tack may hang for 40 s
     brief.sail(31)
     write_file("brief.csv", brief.csv())
 
-    run = run_command("--csv square.csv brief.csv")
-    expect run.exit_code == 0 and run.stderr == ""
-    expect run.stdout.lines()[1..] == expected
+    expect_rows("square.csv brief.csv", expected)
   })
 }

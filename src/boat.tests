@@ -1,4 +1,5 @@
 // A scripted boat that writes logs for the tests. Angles are in degrees and speeds in knots.
+import math { tau }
 import random
 import ./compass
 import ./samples { Knots, Sample, Speed }
@@ -39,6 +40,23 @@ pub fn Boat.sail(edit self, seconds: Int, turn: F64 = 0.0, gain: F64 = 0.0, shif
 pub fn Boat.maneuver(edit self, turn: F64, dip: F64 = 4.0) {
   @sail(10, turn, gain: -dip)
   @sail(20, gain: dip)
+}
+
+// Holds its course while the heading swings `degrees` each way, once every `period` seconds. The
+// compass reads each swing to so many `decimals`.
+pub fn Boat.yaw(edit self, seconds: Int, degrees: F64, period: Int, decimals: Int = 6) {
+  (course, scale) = (@heading, F64(10.pow(decimals)))
+  for at in 0..seconds {
+    @heading = course + (scale * degrees * (tau * F64(at) / F64(period)).sin()).round() / scale
+    @sail(1)
+  }
+
+  @heading = course
+}
+
+// Thins the log to a sample every `interval` seconds.
+pub fn Boat.thin(edit self, interval: Int) {
+  @log.retain(sample => sample.time.ms() % (1000 * interval) == 0)
 }
 
 // The log with the yaw and surge of seven-second waves, and noise on each instrument.

@@ -6,7 +6,7 @@ import ./commands { comparison_legend, expect_rows, list_legend, with_tool }
 // Saves the log up to this moment, with a sample every `interval` seconds.
 fn save(name: Str, take boat: Boat, interval: Int = 2) {
   boat.sail(1)
-  boat.log.retain(sample => sample.time.seconds() % interval == 0)
+  boat.thin(interval)
   write_file(name, boat.csv())
 }
 

@@ -216,11 +216,8 @@ test "a log is still read if its false headings can all be left out" with scenar
 }
 
 test "yawing 10° each way on a run is no turn" with scenarios {
-  var boat = Boat {}
-  for at in 0..80 {
-    boat.heading = [172.0, 179.0, 182.0, 179.0, 172.0, 165.0, 162.0, 165.0][at % 8]
-    boat.sail(1)
-  }
+  var boat = Boat { heading: 172.0 }
+  boat.yaw(80, degrees: 10.0, period: 8, decimals: 0)
 
   with_tool(() => {
     expect run_command("-", input: boat.csv())
@@ -245,7 +242,7 @@ test "an aborted gybe is listed at 25°, but not at 24°" with scenarios {
 
 test "a gybe just after some waves keeps its rank" with scenarios {
   var boat = Boat { heading: 163.0 }
-  for at in 0..32 { boat.sail(1, turn: [9.0, -9.0, -9.0, 9.0][at % 4]) }
+  boat.yaw(32, degrees: 9.0, period: 4)
   boat.sail(8)
   boat.sail(8, turn: 37.0, gain: -2.0)
   boat.sail(10, gain: 2.0)

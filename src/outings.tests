@@ -23,7 +23,7 @@ pub fn outing(wind_speed: F64, legs: [Leg], start: Int = 0, heading: F64 = 315.0
   }
 
   boat.sail(1)
-  boat.log.retain(sample => sample.time.seconds() % 2 == 0)
+  boat.thin(2)
   boat
 }
 

@@ -14,7 +14,7 @@ fn lull(start: Int, rest: Int) -> Boat {
     boat.sail(seconds - 10)
   }
 
-  boat.log.retain(sample => sample.time.seconds() % 2 == 0)
+  boat.thin(2)
   boat
 }
 

@@ -198,9 +198,9 @@ test "longer recoveries follow the same turns, and end where a plain model's do"
   steps: List<Step>,
   seconds: RecoverySeconds,
 ) {
-  interval = each(1, 4)
-  log = sail([Step.cross_wind, Step.hold(10)] + steps).log
-    .filter(sample => sample.time.seconds() % interval == 0)
+  var boat = sail([Step.cross_wind, Step.hold(10)] + steps)
+  boat.thin(each(1, 4))
+  log = boat.log
   usual = maneuvers.find(log)
   longer = maneuvers.find(log, 1s * seconds)
 

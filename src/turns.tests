@@ -1,4 +1,3 @@
-import math { tau }
 import ./boat { Boat }
 
 fn names(log: [Sample]) -> Text {
@@ -206,11 +205,10 @@ test "a boat that holds its course through waves on a run makes no turn, whateve
   period: Period,
   shift: Shift,
 ) {
-  var boat = Boat {}
-  for at in 0..200 {
-    if at == 100 { boat.wind = F64(shift) }
-    boat.heading = F64(180 + off_square) + F64(yaw) * (tau * F64(at) / F64(period)).sin()
-    boat.sail(1)
+  var boat = Boat { heading: F64(180 + off_square) }
+  boat.yaw(200, F64(yaw), period)
+  for at in 100..200 {
+    boat.log[at].wind_direction = compass.bearing(shift * degree)
   }
 
   expect names(boat.log) == ""

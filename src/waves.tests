@@ -1,5 +1,4 @@
 // Runs the real main on boats that yaw.
-import math { tau }
 import server/scenarios { CommandResult, run_command, write_file }
 import ./boat { Boat }
 import ./commands { expect_rows, list_legend, with_tool }
@@ -16,11 +15,9 @@ test "a wind shift in waves is no gybe, but a narrow gybe is" with scenarios {
     """
   with_tool(() => {
     var shift = Boat { heading: 172.0 }
-    for at in 0..203 {
-      if at == 100 { shift.wind = -10.0 }
-      shift.sail(1, turn: [9.0, -9.0, -9.0, 9.0][at % 4])
-    }
-
+    shift.yaw(100, degrees: 9.0, period: 4)
+    shift.wind = -10.0
+    shift.yaw(103, degrees: 9.0, period: 4)
     write_file("shift.csv", shift.csv())
 
     var narrow = Boat { heading: 165.0, now: Moment.from_seconds(1000) }
@@ -37,10 +34,7 @@ test "a wind shift in waves is no gybe, but a narrow gybe is" with scenarios {
 // The boat holds 172°, yawing 10° each way.
 fn in_waves(seconds: Int) -> Boat {
   var boat = Boat { heading: 172.0 }
-  for at in 0..seconds {
-    boat.sail(1, turn: [7.0, 3.0, -3.0, -7.0, -7.0, -3.0, 3.0, 7.0][at % 8])
-  }
-
+  boat.yaw(seconds, degrees: 10.0, period: 8, decimals: 0)
   boat
 }
 
@@ -54,11 +48,7 @@ test "a yaw beside a gap is no gybe, so the real one keeps its rank" with scenar
 
     {list_legend}
     """
-  var boat = Boat { heading: 172.0 }
-  for at in 0..88 {
-    boat.sail(1, turn: [7.0, 3.0, -3.0, -7.0, -7.0, -3.0, 3.0, 7.0][at % 8])
-  }
-
+  var boat = in_waves(88)
   boat.sail(22)
   boat.sail(8, turn: 48.0, gain: -2.0)
   boat.sail(10, gain: 2.0)
@@ -86,17 +76,6 @@ test "nor is a yaw between two gaps, though its ends are 20° apart" with scenar
   })
 }
 
-// Swings the heading `degrees` each way, logged to a tenth of a degree.
-fn yaw(edit boat: Boat, seconds: Int, degrees: F64, period: Int) {
-  course = boat.heading
-  for at in 0..seconds {
-    boat.heading = course + (10.0 * degrees * (tau * F64(at) / F64(period)).sin()).round() / 10.0
-    boat.sail(1)
-  }
-
-  boat.heading = course
-}
-
 test "five minutes head to wind are one stalled tack, though the bow swings" with scenarios {
   expected = """
     1 turn in 500 samples
@@ -110,7 +89,7 @@ test "five minutes head to wind are one stalled tack, though the bow swings" wit
   var boat = Boat { heading: 45.0, speed: 6.0, wind: 90.0 }
   boat.sail(60)
   boat.sail(5, turn: 45.0, gain: -5.5)
-  yaw(edit boat, 300, degrees: 15.0, period: 20)
+  boat.yaw(300, degrees: 15.0, period: 20, decimals: 1)
   boat.sail(5, turn: 45.0)
   for _ in 0..130 { boat.sail(1, gain: (6.0 - boat.speed) / 8.0) }
 
@@ -128,7 +107,7 @@ test "two minutes yawing dead downwind are no gybe, but a tack may hang for 40 s
     var square = Boat { heading: 150.0 }
     square.sail(30)
     square.sail(5, turn: 30.0, gain: -2.0)
-    yaw(edit square, 120, degrees: 9.8, period: 8)
+    square.yaw(120, degrees: 9.8, period: 8, decimals: 1)
     square.sail(5, turn: 30.0, gain: 2.0)
     square.sail(31)
     write_file("square.csv", square.csv())
@@ -136,7 +115,7 @@ test "two minutes yawing dead downwind are no gybe, but a tack may hang for 40 s
     var brief = Boat { heading: 45.0, speed: 6.0, wind: 90.0, now: Moment.from_seconds(1000) }
     brief.sail(30)
     brief.sail(5, turn: 45.0, gain: -5.0)
-    yaw(edit brief, 40, degrees: 15.0, period: 20)
+    brief.yaw(40, degrees: 15.0, period: 20, decimals: 1)
     brief.sail(5, turn: 45.0, gain: 1.0)
     brief.sail(15, gain: 4.0)
     brief.sail(31)

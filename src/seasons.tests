@@ -92,7 +92,7 @@ fn group_of_name(name: Str, by: Grouping) -> Text {
   if name.cut_last('/') is (folder, some(_)) { "{folder}/" } else { "./" }
 }
 
-// The comparison's rows, worked out from the list's as the ticket says.
+// The comparison's rows, worked out from the list's by the rules that README.md gives a coach.
 fn model(names: [Text], list: [Cells], by: Grouping) -> List<Text> {
   var groups = List<Text>(), lines = List<Text>()
   for name in names { groups.push_unique(group_of_name(name, by)) }

@@ -161,7 +161,7 @@ test "a loss is the lead of a ghost boat that sailed on" (steps: List<Step>, see
   expect_ghost_leads(sail(warm_up + steps).log_at_sea(seed), 0s)
 }
 
-test "so is a loss over a longer recovery" (
+test "a loss over a longer recovery is the lead of a ghost boat too" (
   steps: List<Step>,
   seed: Int,
   seconds: RecoverySeconds,
@@ -211,7 +211,7 @@ test "longer recoveries follow the same turns, and end where a plain model's do"
       expect max(maneuver.start, usual[index].start)
         == max(longer[index - 1].end, usual[index - 1].end)
     } else if maneuver.full_speed != usual[index].full_speed {
-      // So it has if added time makes it part of a series.
+      // Added time has made it part of a series, so it has another speed to regain.
       last_end = max(longer[index - 1].end, usual[index - 1].end)
       expect log[maneuver.turn.start].time - log[last_end].time < 25s
         or log[maneuver.start].time - log[last_end].time < 20s

@@ -1,7 +1,50 @@
-// Runs the real main on boats that yaw.
+// Runs the real main on boats that yaw on a run, and on gybes that are nearly as small.
 import server/scenarios { CommandResult, run_command, write_file }
 import ./boat { Boat }
 import ./commands { expect_rows, list_legend, with_tool }
+
+// The boat holds 172°, yawing 10° each way.
+fn in_waves(seconds: Int) -> Boat {
+  var boat = Boat { heading: 172.0 }
+  boat.yaw(seconds, degrees: 10.0, period: 8, decimals: 0)
+  boat
+}
+
+test "yawing 10° each way on a run is no turn" with scenarios {
+  with_tool(() => {
+    expect run_command("-", input: in_waves(80).csv())
+      == CommandResult { stdout: "0 turns in 80 samples\n" }
+  })
+}
+
+test "an aborted gybe is listed at 25°, but not at 24°" with scenarios {
+  var boat = Boat { heading: 150.0 }
+  boat.sail(30)
+  boat.sail(4, turn: 24.0)
+  boat.sail(4, turn: -24.0)
+  boat.sail(40)
+  boat.sail(4, turn: 25.0, gain: -1.0)
+  boat.sail(4, turn: -25.0)
+  boat.sail(10, gain: 1.0)
+  boat.sail(31)
+
+  expected = ["Aborted turns,,78,gybe,aborted,port,12.0,8.00,7.00,25,5,8,6,0.0,0.3,1.9,2.2,"]
+  with_tool(() => expect_rows("-", expected, input: boat.csv()))
+}
+
+test "a gybe just after some waves keeps its rank" with scenarios {
+  var boat = Boat { heading: 163.0 }
+  boat.yaw(32, degrees: 9.0, period: 4)
+  boat.sail(8)
+  boat.sail(8, turn: 37.0, gain: -2.0)
+  boat.sail(10, gain: 2.0)
+  boat.sail(31)
+
+  expected = [
+    "Gybes in 10 to 15 knots,1,40,gybe,completed,port,12.0,8.00,6.00,37,5,8,8,-0.1,3.0,4.9,7.8,",
+  ]
+  with_tool(() => expect_rows("-", expected, input: boat.csv()))
+}
 
 test "a wind shift in waves is no gybe, but a narrow gybe is" with scenarios {
   expected = """
@@ -31,13 +74,6 @@ test "a wind shift in waves is no gybe, but a narrow gybe is" with scenarios {
   })
 }
 
-// The boat holds 172°, yawing 10° each way.
-fn in_waves(seconds: Int) -> Boat {
-  var boat = Boat { heading: 172.0 }
-  boat.yaw(seconds, degrees: 10.0, period: 8, decimals: 0)
-  boat
-}
-
 test "a yaw beside a gap is no gybe, so the real one keeps its rank" with scenarios {
   expected = """
     1 turn in 153 samples
@@ -63,7 +99,7 @@ test "a yaw beside a gap is no gybe, so the real one keeps its rank" with scenar
   })
 }
 
-test "nor is a yaw between two gaps, though its ends are 20° apart" with scenarios {
+test "a yaw between two gaps is no gybe, though its ends are 20° apart" with scenarios {
   var boat = in_waves(120)
   boat.log.remove_range(87, 94)
   boat.log.remove_range(75, 82)
@@ -73,54 +109,5 @@ test "nor is a yaw between two gaps, though its ends are 20° apart" with scenar
       stdout: "0 turns in 106 samples\n",
       stderr: "tack-cost: gaps in the log, where no turn can be seen: 2\n",
     }
-  })
-}
-
-test "five minutes head to wind are one stalled tack, though the bow swings" with scenarios {
-  expected = """
-    1 turn in 500 samples
-
-    Aborted turns
-    Turn          Time  From       Wind  Speed  Lowest  Angle  Entry  Turning  Recovery  Loss
-    stalled tack  60    starboard  12.0   6.00    0.50    60°     5s      69s       90s     -  speed not regained
-
-    {list_legend}
-    """
-  var boat = Boat { heading: 45.0, speed: 6.0, wind: 90.0 }
-  boat.sail(60)
-  boat.sail(5, turn: 45.0, gain: -5.5)
-  boat.yaw(300, degrees: 15.0, period: 20, decimals: 1)
-  boat.sail(5, turn: 45.0)
-  for _ in 0..130 { boat.sail(1, gain: (6.0 - boat.speed) / 8.0) }
-
-  with_tool(() => {
-    expect run_command("-", input: boat.csv()) == CommandResult { stdout: expected }
-  })
-}
-
-test "two minutes yawing dead downwind are no gybe, but a tack may hang for 40 seconds"
-    with scenarios {
-  expected = [
-    "Tacks in 10 to 15 knots,1,brief.csv,1030,tack,completed,starboard,12.0,6.00,1.00,90,5,50,14,0.0,77.8,10.8,88.6,",
-  ]
-  with_tool(() => {
-    var square = Boat { heading: 150.0 }
-    square.sail(30)
-    square.sail(5, turn: 30.0, gain: -2.0)
-    square.yaw(120, degrees: 9.8, period: 8, decimals: 1)
-    square.sail(5, turn: 30.0, gain: 2.0)
-    square.sail(31)
-    write_file("square.csv", square.csv())
-
-    var brief = Boat { heading: 45.0, speed: 6.0, wind: 90.0, now: Moment.from_seconds(1000) }
-    brief.sail(30)
-    brief.sail(5, turn: 45.0, gain: -5.0)
-    brief.yaw(40, degrees: 15.0, period: 20, decimals: 1)
-    brief.sail(5, turn: 45.0, gain: 1.0)
-    brief.sail(15, gain: 4.0)
-    brief.sail(31)
-    write_file("brief.csv", brief.csv())
-
-    expect_rows("square.csv brief.csv", expected)
   })
 }

@@ -35,7 +35,7 @@ test "a tack cuts off a recovery for 90 seconds, even if the boat has settled" w
 
 // Tacks that are steered alike, `rest` seconds apart. Each second after one, the boat makes up one
 // part in `inertia` of what it lacks of 6 knots. With 30, it needs 61 seconds to regain its speed.
-fn drill(tacks: Int, rest: Int, inertia: Int = 30) -> Boat {
+fn even_tacks(tacks: Int, rest: Int, inertia: Int = 30) -> Boat {
   var boat = Boat { heading: 45.0, speed: 6.0, wind: 90.0, wind_speed: 8.0 }
   boat.sail(60)
   for tack in 1..=tacks {
@@ -64,7 +64,7 @@ test "tacks that each cut off the last one's recovery are all back to back" with
     {list_legend}
     """
   with_tool(() => {
-    expect run_command("-", input: drill(tacks: 4, rest: 60).csv())
+    expect run_command("-", input: even_tacks(tacks: 4, rest: 60).csv())
       == CommandResult { stdout: expected }
   })
 }
@@ -76,20 +76,20 @@ test "the speed to regain carries along a series of tacks" with scenarios {
     "Back-to-back turns,,220,tack,completed,starboard,8.0,5.60,3.45,90,5,10,63,,,,,too close to another turn",
   ]
   with_tool(() => {
-    write_file("drill.csv", drill(tacks: 3, rest: 70).csv())
+    write_file("series.csv", even_tacks(tacks: 3, rest: 70).csv())
 
-    expect_rows("drill.csv", expected)
+    expect_rows("series.csv", expected)
   })
 }
 
 type Rest = Int where 1 <= it <= 150
 type Inertia = Int where 2 <= it <= 40
 
-test "in any even drill, a tack is ranked only after 20 seconds at 95% of full speed" (
+test "in any even series, a tack is ranked only after 20 seconds at 95% of full speed" (
   rest: Rest,
   inertia: Inertia,
 ) {
-  log = drill(tacks: 5, rest: rest, inertia: inertia).log
+  log = even_tacks(tacks: 5, rest: rest, inertia: inertia).log
   ranked = ranking.rank(log, 5).filter(listing => listing.section is :ranked(_, _, _))
   for listing in ranked {
     start = listing.maneuver.turn.start

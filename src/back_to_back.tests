@@ -1,20 +1,16 @@
 // Tries tacks that come before the boat has its speed back from the last.
 import server/scenarios { CommandResult, run_command, write_file }
-import ./boat { Boat }
-import ./commands { expect_rows, list_legend, with_tool }
+import ./boat { Boat, after_a_tack }
+import ./commands { expect_rows, list_legend, save, with_tool }
 import ./ranking
 
 // Two tacks with `rest` seconds between them. The boat settles a knot slower after the first.
 fn lull(start: Int, rest: Int) -> Boat {
-  var boat = Boat { heading: 45.0, speed: 6.0, wind: 90.0, now: Moment.from_seconds(start) }
-  boat.sail(30)
-  for (turn, seconds) in [(90.0, rest), (-90.0, 111)] {
-    boat.sail(10, turn, gain: 3.0 - boat.speed)
-    boat.sail(10, gain: 2.0)
-    boat.sail(seconds - 10)
-  }
-
-  boat.thin(2)
+  var boat = after_a_tack(start, speed: 5.0)
+  boat.sail(rest - 10)
+  boat.sail(10, turn: -90.0, gain: -2.0)
+  boat.sail(10, gain: 2.0)
+  boat.sail(100)
   boat
 }
 
@@ -26,8 +22,8 @@ test "a tack cuts off a recovery for 90 seconds, even if the boat has settled" w
     "Other turns with no loss figure,,lull90.csv,1030,tack,completed,starboard,12.0,6.00,3.00,90,6,10,8,,,,,speed not regained",
   ]
   with_tool(() => {
-    write_file("lull88.csv", lull(start: 0, rest: 88).csv())
-    write_file("lull90.csv", lull(start: 1000, rest: 90).csv())
+    save("lull88.csv", lull(start: 0, rest: 88))
+    save("lull90.csv", lull(start: 1000, rest: 90))
 
     expect_rows("lull88.csv lull90.csv", expected)
   })

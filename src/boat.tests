@@ -42,6 +42,16 @@ pub fn Boat.maneuver(edit self, turn: F64, dip: F64 = 4.0) {
   @sail(20, gain: dip)
 }
 
+// In an easterly, sails at 6 knots for 30 seconds from the time `start`. Then it tacks onto port
+// for ten, slowing to 3 knots, and takes ten more to reach `speed`.
+pub fn after_a_tack(start: Int, speed: F64 = 6.0, heading: F64 = 45.0) -> Boat {
+  var boat = Boat { heading, speed: 6.0, wind: 90.0, now: Moment.from_seconds(start) }
+  boat.sail(30)
+  boat.sail(10, turn: 135.0 - heading, gain: -3.0)
+  boat.sail(10, gain: speed - 3.0)
+  boat
+}
+
 // Holds its course while the heading swings `degrees` each way, once every `period` seconds. The
 // compass reads each swing to so many `decimals`.
 pub fn Boat.yaw(edit self, seconds: Int, degrees: F64, period: Int, decimals: Int = 6) {

@@ -1,5 +1,6 @@
 // Helpers for the tests that run the real main on a simulated machine.
-import server/scenarios { run_command }
+import server/scenarios { run_command, write_file }
+import ./boat { Boat }
 import ./main as tool
 
 pub const log_header = "time,hdg,bsp,twd,tws\n"
@@ -19,9 +20,16 @@ pub const comparison_legend = """
 
 pub fn with_tool(scene: fn()) { scenarios.run(tool.main, autostart: false, scene) }
 
-// Expects `--csv` to print these rows below its header, with no warning.
-pub fn expect_rows(arguments: Str, rows: [Str], input: Str = "") {
+// Saves the log up to this moment, with a sample every `interval` seconds.
+pub fn save(name: Str, take boat: Boat, interval: Int = 2) {
+  boat.sail(1)
+  boat.thin(interval)
+  write_file(name, boat.csv())
+}
+
+// Expects `--csv` to print these rows below its header, with just these warnings.
+pub fn expect_rows(arguments: Str, rows: [Str], input: Str = "", warnings: Str = "") {
   run = run_command("--csv {arguments}", input: input)
-  expect run.exit_code == 0 and run.stderr == ""
+  expect run.exit_code == 0 and run.stderr == warnings
   expect run.stdout == "{run.stdout.lines()[0]}\n{rows.join("\n")}\n"
 }

@@ -1,14 +1,7 @@
 // Runs the real main with `--recovery`.
-import server/scenarios { CommandResult, run_command, write_file }
-import ./boat { Boat }
-import ./commands { comparison_legend, expect_rows, list_legend, with_tool }
-
-// Saves the log up to this moment, with a sample every `interval` seconds.
-fn save(name: Str, take boat: Boat, interval: Int = 2) {
-  boat.sail(1)
-  boat.thin(interval)
-  write_file(name, boat.csv())
-}
+import server/scenarios { CommandResult, run_command }
+import ./boat { Boat, after_a_tack }
+import ./commands { comparison_legend, expect_rows, list_legend, save, with_tool }
 
 // The second tack comes out 15° low, and so has its speed back early.
 fn day() -> Boat {
@@ -171,6 +164,28 @@ test "a tack in the added time makes both back to back" with scenarios {
       "Back-to-back turns,,30,tack,completed,starboard,12.0,6.00,3.00,90,6,10,80,,,,,too close to another turn",
       "Back-to-back turns,,120,tack,completed,port,12.0,6.00,4.00,105,0,10,66,,,,,too close to another turn",
     ])
+  })
+}
+
+test "a gybe just after a mark only cuts off a tack that hadn't its speed back" with scenarios {
+  expected = [
+    "Back-to-back turns,,back.csv,112,gybe,completed,port,12.0,6.00,4.00,130,0,10,40,,,,,too close to another turn",
+    "Back-to-back turns,,slow.csv,1030,tack,completed,starboard,12.0,6.00,3.00,90,6,10,66,,,,,too close to another turn",
+    "Back-to-back turns,,slow.csv,1112,gybe,completed,port,12.0,5.00,4.00,130,6,10,40,,,,,too close to another turn",
+    "Other turns with no loss figure,,back.csv,30,tack,completed,starboard,12.0,6.00,3.00,90,6,10,72,,,,,went on to another leg",
+  ]
+  with_tool(() => {
+    for (name, start, speed) in [("back.csv", 0, 6.0), ("slow.csv", 1000, 5.0)] {
+      var boat = after_a_tack(start, speed)
+      boat.sail(10)
+      boat.sail(52, turn: 46.8)
+      boat.sail(10, turn: 130.0, gain: 4.0 - speed)
+      boat.sail(10, gain: 3.0)
+      boat.sail(30)
+      save(name, boat)
+    }
+
+    expect_rows("--recovery 90 back.csv slow.csv", expected)
   })
 }
 

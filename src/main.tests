@@ -1,7 +1,9 @@
-// Runs the real main on one log: its report, its warnings and its refusals.
+// Runs the real main to check its report, and what it reads, warns of and refuses.
+import time
 import server/scenarios { CommandResult, run_command, write_file }
-import ./boat { Boat }
-import ./commands { list_legend, log_header, with_tool }
+import ./boat { Boat, after_a_tack }
+import ./commands { expect_rows, list_legend, log_header, save, with_tool }
+import ./compass { degree }
 
 // A session with something for every section.
 fn practice() -> Text {
@@ -86,6 +88,75 @@ test "the bands can be narrower" with scenarios {
   })
 }
 
+test "a wind shift and a bear-away through north are no turns" with scenarios {
+  with_tool(() => {
+    var shift = Boat { heading: 45.0, speed: 6.0, wind: 90.0 }
+    shift.sail(30)
+    shift.sail(6, shift: -90.0)
+    shift.sail(30)
+    save("shift.csv", shift)
+
+    var north = Boat { heading: 345.0, speed: 6.0, wind: 300.0, now: Moment.from_seconds(1000) }
+    north.sail(30)
+    north.sail(8, turn: 55.0, gain: 1.0)
+    north.sail(30)
+    save("north.csv", north)
+
+    expect run_command("shift.csv north.csv")
+      == CommandResult { stdout: "0 turns in 69 samples from 2 logs\n" }
+  })
+}
+
+test "an export with short names and wind angles is read as the clocks go back" with scenarios {
+  clocks_change = time.parse("2027-04-04T03:00:00+13:00") else panic("a time")
+  var boat = after_a_tack(start: clocks_change.seconds() - 36)
+  boat.sail(27)
+  boat.thin(2)
+
+  var input = "TWS,Heel,TWA,BSP,Hdg,Timestamp\n"
+  for sample in boat.log {
+    offset = if sample.time < clocks_change { 13 } else { 12 }
+    stamp = time.format(sample.time + 1h * offset).replace(".000Z", "+{offset}:00")
+    heading = sample.heading / degree
+    input += "12,18,{90 - heading},{sample.speed},{heading},{stamp}\n"
+  }
+
+  expected = [
+    "Tacks in 10 to 15 knots,1,2027-04-04T02:59:54+13:00,tack,completed,starboard,12.0,6.00,3.00,90,6,10,10,0.0,1.2,5.4,6.6,",
+  ]
+  with_tool(() => expect_rows("-", expected, input))
+}
+
+test "a patchy log is ranked by its speed column, though bsp comes first" with scenarios {
+  var boat = after_a_tack(start: 0)
+  boat.sail(40)
+  boat.sail(10, turn: -90.0, gain: -2.0)
+  boat.sail(10, gain: 2.0)
+  boat.sail(27)
+  boat.thin(2)
+
+  var input = "time,heading,bsp,speed,wind_direction,wind_speed\n"
+  for sample in boat.log {
+    second = sample.time.seconds()
+    heading = if second == 10 { "" } else { "{sample.heading / degree}" }
+    speed = if second == 44 { "NaN" } else { "{sample.speed}" }
+    wind_speed = if second < 56 { "9.94" } else { "9.95" }
+    input += "{second},{heading},9,{speed},90,{wind_speed}\n"
+    if second == 20 { input += "20,45,9,1,90,9.94\n" }
+  }
+
+  expected = [
+    "Tacks in 5 to 10 knots,1,30,tack,completed,starboard,9.9,6.00,3.00,90,6,10,10,0.0,1.2,5.4,6.6,",
+    "Tacks in 10 to 15 knots,1,90,tack,completed,port,10.0,6.00,4.00,90,6,10,10,0.0,-1.1,3.6,2.5,",
+  ]
+  warnings = """
+    tack-cost: rows left out for a missing reading: 2
+    tack-cost: rows left out for a repeated time: 1
+
+    """
+  with_tool(() => expect_rows("-", expected, input, warnings))
+}
+
 test "what's missing from a log is reported" with scenarios {
   with_tool(() => {
     expect run_command("-", input: log_header) == CommandResult { stdout: "0 turns in 0 samples\n" }
@@ -115,5 +186,15 @@ test "a log that's damaged or missing is refused" with scenarios {
 
     expect run_command("x")
       == CommandResult { exit_code: 2, stderr: "tack-cost: \"x\": no such file or folder\n" }
+  })
+}
+
+test "a log is refused for one speed astern" with scenarios {
+  input = log_header + "0,90,0.1,90,12\n1,90,0,90,12\n2,90,-0.1,90,12\n"
+  with_tool(() => {
+    expect run_command("-", input: input) == CommandResult {
+      exit_code: 1,
+      stderr: "tack-cost: line 4: speed should be knots from 0 to 200\n",
+    }
   })
 }

@@ -2,6 +2,7 @@
 import ./compass { apart, degree }
 import ./losses { Loss, Meters, Verdict }
 import ./maneuvers { Maneuver }
+import ./recoveries
 import ./samples { Sample }
 import ./steady
 import ./turns { Kind }
@@ -214,14 +215,14 @@ pub proof fn a_good_turn_is_measured(
   spec before = maneuvers.lead_in(log, maneuver.start)
   spec heading = samples.mean_heading(before)
   spec wind = samples.mean_wind_direction(before)
-  spec until_next = maneuvers.until(log, found.get(index + 1)?.turn)
+  spec until_next = recoveries.until(log, found.get(index + 1)?.turn)
   spec after = log[maneuver.end..=samples.reach_ahead(until_next, maneuver.end, 20s)]
   spec time_up = samples.reach_ahead(until_next, maneuver.turn.end, min_recovery)
 
   require index == 0 or not maneuver.closely_follows(log, found[index - 1].end)
   require steady.is_steady_about(before, heading, wind)
   require apart(heading, maneuver.turn.kind.mark(wind)) <= 70 * degree
-  require maneuvers.recovers_at(until_next, maneuver.turn, at, samples.mean_speed(before), wind)
+  require recoveries.recovers_at(until_next, maneuver.turn, at, samples.mean_speed(before), wind)
   require log[time_up].time - log[maneuver.turn.end].time >= min_recovery
   require every each in maneuver.turn.end..=time_up {
     apart(log[each].heading, maneuver.turn.kind.mark(wind)) <= 90 * degree
@@ -259,7 +260,7 @@ pub proof fn a_wind_shift_leaves_no_figure(
   require index < found.size
 
   spec maneuver = found[index]
-  spec until_next = maneuvers.until(log, found.get(index + 1)?.turn)
+  spec until_next = recoveries.until(log, found.get(index + 1)?.turn)
   spec before = maneuvers.lead_in(log, maneuver.start)
   spec after = log[maneuver.end..=samples.reach_ahead(until_next, maneuver.end, 20s)]
 

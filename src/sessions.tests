@@ -3,9 +3,10 @@ import ./boat { Boat, track }
 import ./compass { degree }
 import ./jumps
 import ./log_file
-import ./maneuvers { Maneuver, Recovery }
+import ./maneuvers { Maneuver }
 import ./pool
 import ./ranking
+import ./recoveries { Recovery }
 import ./report
 import ./samples { Sample }
 import ./spikes

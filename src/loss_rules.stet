@@ -7,12 +7,12 @@ pub spec fn Obstacle.applies(self, log: [Sample], maneuver: Maneuver) -> Bool {
   if samples.mean_heading(before) returns heading {
     if samples.mean_wind_direction(before) returns wind {
       match self {
-        :back_to_back => maneuver.is_back_to_back
+        :back_to_back => maneuver.is_back_to_back()
         :unsteady => not steady.is_steady_about(before, heading, wind)
         :reaching => apart(heading, maneuver.turn.kind.mark(wind)) > 70 * degree
-        :changed_course => maneuver.recovery is :changed_course | :changed_course_late
+        :changed_course => maneuver.recovery is :changed_course
         :not_regained => maneuver.recovery is :not_regained
-        :log_breaks_off => maneuver.recovery is :cut_short
+        :log_breaks_off => maneuver.recovery is :log_breaks_off
         :wind_shifted => apart(maneuver.wind_before, maneuver.wind_after) > 10 * degree
       }
     }

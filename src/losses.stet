@@ -85,7 +85,7 @@ pub fn measure(log: [Sample], maneuver: Maneuver) -> Verdict {
   // A turn with no steady sailing before it gets no loss figure.
   claim if result is :measured(_) { steady.is_settled(lead_in(log, maneuver.start)) }
   claim if result is :measured(_) {
-    not maneuver.is_back_to_back and maneuver.recovery is :regained
+    not maneuver.is_back_to_back() and maneuver.recovery is :regained
   }
 
   // A figure is given just when no obstacle applies.
@@ -99,7 +99,7 @@ pub fn measure(log: [Sample], maneuver: Maneuver) -> Verdict {
     every other: Obstacle { other is :wind_shifted or not other.applies(log, maneuver) }
   }
 
-  if maneuver.is_back_to_back { return :unmeasured(:back_to_back) }
+  if maneuver.is_back_to_back() { return :unmeasured(:back_to_back) }
   before = lead_in(log, maneuver.start)
   if not steady.is_steady(before) { return :unmeasured(:unsteady) }
 
@@ -112,7 +112,8 @@ pub fn measure(log: [Sample], maneuver: Maneuver) -> Verdict {
     :regained if shift.abs() > max_wind_shift => :unmeasured(:wind_shifted)
     :regained => :measured(loss(log, maneuver, before))
     :not_regained => :unmeasured(:not_regained)
-    :changed_course | :changed_course_late => :unmeasured(:changed_course)
-    :cut_short => :unmeasured(:log_breaks_off)  // Had a turn cut it short, it'd be back to back.
+    :changed_course => :unmeasured(:changed_course)
+    :log_breaks_off => :unmeasured(:log_breaks_off)
+    :cut_off => :unmeasured(:back_to_back)
   }
 }

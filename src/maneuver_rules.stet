@@ -11,22 +11,16 @@ pub spec fn Maneuver.closely_follows(self, log: [Sample], last_end: Int) -> Bool
 }
 
 // Whether the next turn began before the boat could regain its speed and hold it, or before the
-// added time was up.
+// added time was up. `has_right_phases` says just when a recovery ends for that reason.
 pub spec fn Maneuver.is_cut_off(self, log: [Sample], next: Turn?) -> Bool {
-  @fits(log)
-    and @recovery is not :regained
-    and @recovery is not :changed_course_late
-    and next is some(later)
-    and later.start <= reach_ahead(log, @end, 5s)
+  @fits(log) and @recovery is :cut_off and recoveries.is_just_before(log, @end, next)
 }
 
-// If the boat is still recovering when the next turn starts, the recovery is cut short there.
+spec fn Maneuver.ending(self) -> Ending { Ending { at: @end, reason: @recovery } }
+
+// If the boat is still recovering when the next turn starts, the recovery is cut off there.
 spec fn Maneuver.yields_to(self, log: [Sample], next: Turn?) -> Bool {
-  later = next else return true
-  if not @fits(log) or later.start >= log.size { return false }
-  if recoveries.is_still_recovering(until(log, next), @turn, @full_speed, @wind_before) {
-    @end == later.start and @recovery is :cut_short
-  }
+  @ending().yields_to_next(log, @turn, next, @full_speed, @wind_before)
 }
 
 // Its full speed is its mean beforehand. If it closely follows a turn of its own kind, with no gap
@@ -55,18 +49,9 @@ pub spec fn Maneuver.has_right_phases(
   min_recovery: Duration,
 ) -> Bool {
   @fits(log)
-    and (if next is some(later) { later.start < log.size })
     and @start == max(last_end, reach_back(log, @turn.start, 5s))
     and if samples.mean_wind_direction(lead_in(log, @start)) returns wind {
-      recoveries.ends_rightly(
-        until(log, next),
-        @turn,
-        @end,
-        @recovery,
-        @full_speed,
-        wind,
-        min_recovery,
-      )
+      @ending().is_right(log, @turn, next, @full_speed, wind, min_recovery)
     }
 }
 

@@ -2,7 +2,7 @@
 part maneuver_rules
 
 import ./compass { Bearing }
-import ./recoveries { Recovery, hold_span, until }
+import ./recoveries { Ending, Recovery, until }
 import ./samples { Knots, Sample, has_no_gap, reach_ahead, reach_back }
 import ./steady
 import ./turns { Turn }
@@ -18,10 +18,12 @@ pub data Maneuver {
   end: Size,
   recovery: Recovery,
   full_speed: Knots,  // What the recovery is judged against.
-  is_back_to_back: Bool,
+  crowds_last: Bool,  // Whether it starts too soon after the last maneuver.
   wind_before: Bearing,
   wind_after: Bearing,
 }
+
+pub fn Maneuver.is_back_to_back(self) -> Bool { @crowds_last or @recovery is :cut_off }
 
 // The direction to measure a maneuver along. Wind instruments can't be trusted during one. Giving
 // both sides equal weight cancels a small shift, or a vane that reads differently on each tack,
@@ -65,7 +67,7 @@ fn divide(
   }
 
   claim result.has_mean_winds(log, next) and result.has_right_full_speed(log, last)
-  claim result.is_back_to_back
+  claim result.is_back_to_back()
     == ((last is some(earlier) and result.closely_follows(log, earlier.end))
       or result.is_cut_off(log, next))
 
@@ -86,19 +88,16 @@ fn divide(
   }
 
   until_next = until(log, next)
-  (end, recovery) =
-    recoveries.recover(until_next, next is not none, turn, full_speed, wind, min_recovery)
+  Ending { at: end, reason: recovery } =
+    recoveries.recover(log, turn, next, full_speed, wind, min_recovery)
   after = log[end..=reach_ahead(until_next, end, steady.span)]
-  crowds_next = recovery is :not_regained | :changed_course | :cut_short
-    and next is some(later)
-    and later.start <= reach_ahead(log, end, hold_span)
   Maneuver {
     turn,
     start,
     end,
     recovery,
     full_speed,
-    is_back_to_back: crowds_last or crowds_next,
+    crowds_last,
     wind_before: wind,
     wind_after: samples.mean_wind_direction(after),
   }
@@ -143,7 +142,7 @@ pub fn find(log: [Sample], min_recovery: Duration = 0s) -> List<Maneuver> {
 
   // A maneuver is back to back just when it's too close to the one before it or the one after.
   claim every index, maneuver in result {
-    maneuver.is_back_to_back
+    maneuver.is_back_to_back()
       == ((index > 0 and maneuver.closely_follows(log, result[index - 1].end))
         or maneuver.is_cut_off(log, result.get(index + 1)?.turn))
   }
@@ -159,7 +158,7 @@ pub fn find(log: [Sample], min_recovery: Duration = 0s) -> List<Maneuver> {
       if samples.is_in_time_order(log)
           and earlier.start < later.start
           and later.closely_follows(log, earlier.end) {
-        later.is_back_to_back
+        later.is_back_to_back()
       }
     }
   }
@@ -175,7 +174,7 @@ pub fn find(log: [Sample], min_recovery: Duration = 0s) -> List<Maneuver> {
     }
 
     invariant every at in 0..index {
-      maneuvers[at].is_back_to_back
+      maneuvers[at].is_back_to_back()
         == ((at > 0 and maneuvers[at].closely_follows(log, maneuvers[at - 1].end))
           or maneuvers[at].is_cut_off(log, found.get(at + 1)))
     }

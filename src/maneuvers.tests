@@ -10,7 +10,7 @@ fn recoveries(boat: Boat, min_recovery: Duration = 0s) -> List<Recovery> {
 }
 
 fn back_to_back(boat: Boat, min_recovery: Duration = 0s) -> List<Bool> {
-  find(boat.log, min_recovery).map(each => each.is_back_to_back)
+  find(boat.log, min_recovery).map(each => each.is_back_to_back())
 }
 
 fn under_way() -> Boat {
@@ -83,7 +83,7 @@ test "a turn during a recovery ends it, and both are back to back" {
 
   expect bounds(boat)[0] == (35, 40, 50, 58)
   expect find(boat.log)[1].start == 58
-  expect recoveries(boat) == [:cut_short, :regained]
+  expect recoveries(boat) == [:cut_off, :regained]
   expect back_to_back(boat) == [true, true]
 }
 
@@ -140,8 +140,8 @@ test "an entry that starts early, for want of a sample, still needs 20 clear sec
 
 test "a lull ends the recovery where the boat settles, unless a turn starts within 90 seconds" {
   (rest, end, recovery, is_cut_off) = each(
-    (40, 90, Recovery.cut_short, true),
-    (89, 139, Recovery.cut_short, true),
+    (40, 90, Recovery.cut_off, true),
+    (89, 139, Recovery.cut_off, true),
     (90, 50, Recovery.not_regained, false),
   )
   var boat = under_way()
@@ -228,7 +228,7 @@ test "a gap cuts a recovery short, and the turn after it isn't back to back" {
   boat.maneuver(-90.0, dip: 2.0)
   boat.sail(10)
 
-  expect recoveries(boat) == [:cut_short, :regained]
+  expect recoveries(boat) == [:log_breaks_off, :regained]
   expect back_to_back(boat) == [false, false]
 }
 
@@ -251,7 +251,7 @@ test "only a recovery that's too short gets added time" {
 
 test "the next turn cuts off added time, unless that's just up" {
   (min_recovery, recovery, is_cut_off) =
-    each((30s, Recovery.regained, false), (31s, Recovery.cut_short, true))
+    each((30s, Recovery.regained, false), (31s, Recovery.cut_off, true))
   var boat = recovered()
   boat.maneuver(-90.0)
   boat.sail(30)
@@ -289,15 +289,15 @@ test "added time stops at a gap, and the turn after that doesn't cut it off" {
   boat.sail(30)
 
   expect bounds(boat, 40s)[0] == (35, 40, 50, 79)
-  expect recoveries(boat, 40s) == [:cut_short, :regained]
+  expect recoveries(boat, 40s) == [:log_breaks_off, :regained]
   expect back_to_back(boat, 40s) == [false, true]
 }
 
 test "a beam reach counts up to the last sample of the added time, and only once it's passed" {
   (min_recovery, end, recovery) = each(
     (39s, 89, Recovery.regained),
-    (40s, 90, Recovery.changed_course_late),
-    (90s, 90, Recovery.changed_course_late),
+    (40s, 90, Recovery.changed_course),
+    (90s, 90, Recovery.changed_course),
   )
   var boat = recovered()
   boat.sail(12, turn: 60.0)  // It's at 90° at 89 seconds.
@@ -315,6 +315,6 @@ test "a tack that had its speed back at a mark isn't cut off by a gybe just afte
   boat.sail(60)
 
   expect bounds(boat, 90s) is [(35, 40, 50, 131), (131, 133, _, _)]
-  expect recoveries(boat, 90s)[0] == :changed_course_late
+  expect recoveries(boat, 90s)[0] == :changed_course
   expect back_to_back(boat, 90s) == [false, true]
 }

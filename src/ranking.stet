@@ -31,14 +31,14 @@ fn section(
 ) -> Section {
   claim (result is :ranked(_, _, _))
     == (maneuver.turn.outcome is :completed
-      and not maneuver.is_back_to_back
+      and not maneuver.is_back_to_back()
       and verdict is :measured(_))
   claim if result is :ranked(kind, low, high) {
     kind == maneuver.turn.kind and is_band_of(wind_speed, low, high, width)
   }
 
   if maneuver.turn.outcome is not :completed { return :aborted }
-  if maneuver.is_back_to_back { return :back_to_back }
+  if maneuver.is_back_to_back() { return :back_to_back }
   if verdict is :unmeasured(_) { return :unmeasured }
   low = wind_speed.to_int(:floor).floor_div(width) * width
   :ranked(maneuver.turn.kind, low, low + width)
@@ -123,11 +123,11 @@ pub fn rank(log: [Sample], width: BandWidth, min_recovery: Duration = 0s) -> Lis
   claim every listing in result {
     maneuver = listing.maneuver
     is_completed = maneuver.turn.outcome is :completed
-    is_clean = is_completed and not maneuver.is_back_to_back
+    is_clean = is_completed and not maneuver.is_back_to_back()
     match listing.section {
       :ranked(_, _, _) => is_clean and listing.verdict is :measured(_)
       :unmeasured => is_clean and listing.verdict is :unmeasured(_)
-      :back_to_back => is_completed and maneuver.is_back_to_back
+      :back_to_back => is_completed and maneuver.is_back_to_back()
       :aborted => not is_completed
     }
   }
@@ -245,7 +245,7 @@ pub proof fn a_good_turn_is_measured(
     min_recovery,
   )
   prove maneuver.recovery is :regained
-  prove not maneuver.is_back_to_back
+  prove not maneuver.is_back_to_back()
 }
 
 // A turn has no figure or rank if the mean winds before and after it are over 10° apart.

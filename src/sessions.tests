@@ -182,14 +182,15 @@ fn run_on(
   if usual.recovery is not :regained { return (usual.end, usual.recovery) }
   var end = usual.end
   while log[end].time - log[usual.turn.end].time < min_recovery {
-    if end == next_start or end + 1 == log.size or log[end + 1].time - log[end].time > 5s {
-      return (end, :cut_short)
+    if end == next_start { return (end, :cut_off) }
+    if end + 1 == log.size or log[end + 1].time - log[end].time > 5s {
+      return (end, :log_breaks_off)
     }
 
     end += 1
     past_beam = compass.rotation(usual.wind_before, log[end].heading).abs() - 90 * degree
     is_on_new_leg = if usual.turn.kind is :tack { past_beam > 0 } else { past_beam < 0 }
-    if is_on_new_leg { return (end, :changed_course_late) }
+    if is_on_new_leg { return (end, :changed_course) }
   }
 
   (end, :regained)

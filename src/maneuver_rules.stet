@@ -1,13 +1,14 @@
 // The terms that claims use to say where a maneuver begins and ends, and when it's back to back.
 part of maneuvers
 
-// Whether it starts too soon after the sample `last_end`. The second test only matters where uneven
+// Whether it starts too soon after the `last` maneuver. The second test only matters where uneven
 // sampling has made the entry longer than 5 seconds.
-pub spec fn Maneuver.closely_follows(self, log: [Sample], last_end: Int) -> Bool {
+pub spec fn Maneuver.closely_follows(self, log: [Sample], last: Maneuver?) -> Bool {
   @fits(log)
-    and 0 <= last_end < log.size
-    and (log[@turn.start].time - log[last_end].time < 25s
-      or log[@start].time - log[last_end].time < 20s)
+    and last is some(earlier)
+    and earlier.end < log.size
+    and (log[@turn.start].time - log[earlier.end].time < 25s
+      or log[@start].time - log[earlier.end].time < 20s)
 }
 
 // Whether the next turn began before the boat could regain its speed and hold it, or before the
@@ -29,7 +30,7 @@ pub spec fn Maneuver.has_right_full_speed(self, log: [Sample], last: Maneuver?) 
   if not @fits(log) { return false }
   if samples.mean_speed(lead_in(log, @start)) returns own {
     if last is some(earlier)
-        and @closely_follows(log, earlier.end)
+        and @closely_follows(log, last)
         and earlier.turn.kind == @turn.kind
         and has_no_gap(log, earlier.end, @turn.start) {
       @full_speed == max(own, earlier.full_speed)
@@ -44,12 +45,13 @@ pub spec fn Maneuver.has_right_full_speed(self, log: [Sample], last: Maneuver?) 
 pub spec fn Maneuver.has_right_phases(
   self,
   log: [Sample],
-  last_end: Int,
+  last: Maneuver?,
   next: Turn?,
   min_recovery: Duration,
 ) -> Bool {
-  @fits(log)
-    and @start == max(last_end, reach_back(log, @turn.start, 5s))
+  if not @fits(log) { return false }
+  whole_entry = reach_back(log, @turn.start, 5s)
+  @start == (if last is some(earlier) { max(earlier.end, whole_entry) } else { whole_entry })
     and if samples.mean_wind_direction(lead_in(log, @start)) returns wind {
       @ending().is_right(log, @turn, next, @full_speed, wind, min_recovery)
     }

@@ -44,6 +44,37 @@ pub fn lead_in(log: [Sample], start: Size) -> [Sample] {
   log[reach_back(log, start, steady.span)..=start]
 }
 
+fn entry_start(log: [Sample], turn: Turn, last: Maneuver?) -> Size {
+  start = reach_back(log, turn.start, entry_span)
+  if last is some(earlier) { max(earlier.end, start) } else { start }
+}
+
+// Whether the `last` maneuver leaves no room for steady sailing and then a whole entry. The entry
+// from `start` may have been shortened by that maneuver, or lengthened by uneven sampling.
+fn crowds(log: [Sample], turn: Turn, start: Size, last: Maneuver?) -> Bool {
+  earlier = last else return false
+  entry_time = min(log[start].time, log[turn.start].time - entry_span)
+  entry_time - log[earlier.end].time < steady.span
+}
+
+// In a series of turns, the speed before each may still be down from the one before.
+fn speed_to_regain(log: [Sample], turn: Turn, start: Size, last: Maneuver?) -> Knots {
+  own = samples.mean_speed(lead_in(log, start))
+  earlier = last else return own
+  is_series = crowds(log, turn, start, last)
+    and earlier.turn.kind == turn.kind
+    and samples.is_unbroken(log, earlier.end, turn.start)
+  if is_series { max(own, earlier.full_speed) } else { own }
+}
+
+fn mean_wind_before(log: [Sample], start: Size) -> Bearing {
+  samples.mean_wind_direction(lead_in(log, start))
+}
+
+fn mean_wind_after(log: [Sample], end: Size, next: Turn?) -> Bearing {
+  samples.mean_wind_direction(log[end..=reach_ahead(until(log, next), end, steady.span)])
+}
+
 // Makes a maneuver from the samples between the end of the `last` one and the `next` turn.
 fn divide(
   log: [Sample],
@@ -52,14 +83,15 @@ fn divide(
   next: Turn?,
   min_recovery: Duration,
 ) -> Maneuver {
-  require (last?.end else 0) <= turn.start < turn.end < log.size
+  require turn.start < turn.end < log.size
+  require if last is some(earlier) { earlier.end <= turn.start }
   require if next is some(later) { turn.end <= later.start < log.size }
-  claim result.turn == turn and result.fits(log) and (last?.end else 0) <= result.start
+  claim result.turn == turn and result.fits(log)
+  claim if last is some(earlier) { earlier.end <= result.start }
   claim if next is some(later) { result.end <= later.start }
   claim has_no_gap(log, result.start, turn.start) and has_no_gap(log, turn.end, result.end)
   claim if samples.is_in_time_order(log) {
-    result.has_right_phases(log, last?.end else 0, next, min_recovery)
-      and result.yields_to(log, next)
+    result.has_right_phases(log, last, next, min_recovery) and result.yields_to(log, next)
   }
 
   claim if result.recovery is :regained {
@@ -68,38 +100,22 @@ fn divide(
 
   claim result.has_mean_winds(log, next) and result.has_right_full_speed(log, last)
   claim result.is_back_to_back()
-    == ((last is some(earlier) and result.closely_follows(log, earlier.end))
-      or result.is_cut_off(log, next))
+    == (result.closely_follows(log, last) or result.is_cut_off(log, next))
 
-  start = max(last?.end else 0, reach_back(log, turn.start, entry_span))
-  before = lead_in(log, start)
-  wind = samples.mean_wind_direction(before)
-  crowds_last = last is some(earlier)
-    and min(log[start].time, log[turn.start].time - entry_span) - log[earlier.end].time
-      < steady.span
-
-  // In a series of turns, the speed before each may still be down from the one before.
-  var full_speed = samples.mean_speed(before)
-  if crowds_last
-      and last is some(earlier)
-      and earlier.turn.kind == turn.kind
-      and samples.is_unbroken(log, earlier.end, turn.start) {
-    full_speed = max(full_speed, earlier.full_speed)
-  }
-
-  until_next = until(log, next)
-  Ending { at: end, reason: recovery } =
-    recoveries.recover(log, turn, next, full_speed, wind, min_recovery)
-  after = log[end..=reach_ahead(until_next, end, steady.span)]
+  start = entry_start(log, turn, last)
+  crowds_last = crowds(log, turn, start, last)
+  full_speed = speed_to_regain(log, turn, start, last)
+  wind_before = mean_wind_before(log, start)
+  ending = recoveries.recover(log, turn, next, full_speed, wind_before, min_recovery)
   Maneuver {
     turn,
     start,
-    end,
-    recovery,
+    end: ending.at,
+    recovery: ending.reason,
     full_speed,
     crowds_last,
-    wind_before: wind,
-    wind_after: samples.mean_wind_direction(after),
+    wind_before,
+    wind_after: mean_wind_after(log, ending.at, next),
   }
 }
 
@@ -125,9 +141,13 @@ pub fn find(log: [Sample], min_recovery: Duration = 0s) -> List<Maneuver> {
 
   // Each begins and ends where it should, and has the right winds on either side of it.
   claim every index, maneuver in result {
-    last_end = if index > 0 { result[index - 1].end } else { 0 }
     if samples.is_in_time_order(log) {
-      maneuver.has_right_phases(log, last_end, result.get(index + 1)?.turn, min_recovery)
+      maneuver.has_right_phases(
+        log,
+        result.get(index - 1),
+        result.get(index + 1)?.turn,
+        min_recovery,
+      )
     }
   }
 
@@ -143,7 +163,7 @@ pub fn find(log: [Sample], min_recovery: Duration = 0s) -> List<Maneuver> {
   // A maneuver is back to back just when it's too close to the one before it or the one after.
   claim every index, maneuver in result {
     maneuver.is_back_to_back()
-      == ((index > 0 and maneuver.closely_follows(log, result[index - 1].end))
+      == (maneuver.closely_follows(log, result.get(index - 1))
         or maneuver.is_cut_off(log, result.get(index + 1)?.turn))
   }
 
@@ -157,7 +177,7 @@ pub fn find(log: [Sample], min_recovery: Duration = 0s) -> List<Maneuver> {
     every earlier in result {
       if samples.is_in_time_order(log)
           and earlier.start < later.start
-          and later.closely_follows(log, earlier.end) {
+          and later.closely_follows(log, earlier) {
         later.is_back_to_back()
       }
     }
@@ -175,14 +195,13 @@ pub fn find(log: [Sample], min_recovery: Duration = 0s) -> List<Maneuver> {
 
     invariant every at in 0..index {
       maneuvers[at].is_back_to_back()
-        == ((at > 0 and maneuvers[at].closely_follows(log, maneuvers[at - 1].end))
+        == (maneuvers[at].closely_follows(log, maneuvers.get(at - 1))
           or maneuvers[at].is_cut_off(log, found.get(at + 1)))
     }
 
     invariant every at in 0..index {
-      last_end = if at > 0 { maneuvers[at - 1].end } else { 0 }
       if samples.is_in_time_order(log) {
-        maneuvers[at].has_right_phases(log, last_end, found.get(at + 1), min_recovery)
+        maneuvers[at].has_right_phases(log, maneuvers.get(at - 1), found.get(at + 1), min_recovery)
           and maneuvers[at].yields_to(log, found.get(at + 1))
       }
     }

@@ -159,7 +159,7 @@ pub fn rank(log: [Sample], width: BandWidth, min_recovery: Duration = 0s) -> Lis
     every earlier in result {
       if samples.is_in_time_order(log)
           and earlier.maneuver.start < later.maneuver.start
-          and later.maneuver.closely_follows(log, earlier.maneuver.end) {
+          and later.maneuver.closely_follows(log, earlier.maneuver) {
         later.verdict is :unmeasured(_) and later.section is :back_to_back | :aborted
       }
     }
@@ -219,7 +219,7 @@ pub proof fn a_good_turn_is_measured(
   spec after = log[maneuver.end..=samples.reach_ahead(until_next, maneuver.end, 20s)]
   spec time_up = samples.reach_ahead(until_next, maneuver.turn.end, min_recovery)
 
-  require index == 0 or not maneuver.closely_follows(log, found[index - 1].end)
+  require not maneuver.closely_follows(log, found.get(index - 1))
   require steady.is_steady_about(before, heading, wind)
   require apart(heading, maneuver.turn.kind.mark(wind)) <= 70 * degree
   require recoveries.recovers_at(until_next, maneuver.turn, at, samples.mean_speed(before), wind)
@@ -240,7 +240,7 @@ pub proof fn a_good_turn_is_measured(
 
   prove maneuver.has_right_phases(
     log,
-    if index > 0 { found[index - 1].end } else { 0 },
+    found.get(index - 1),
     found.get(index + 1)?.turn,
     min_recovery,
   )

@@ -174,7 +174,7 @@ pub fn rank(log: [Sample], width: BandWidth, min_recovery: Duration = 0s) -> Lis
   }
 
   // No aborted gybe is listed with an angle under 25°.
-  claim every listing in result { not listing.maneuver.turn.is_only_a_yaw(log) }
+  claim every listing in result { not listing.maneuver.turn.is_small_aborted_gybe(log) }
 
   // No completed gybe under 40° is listed unless its mean heading changed by 15°.
   claim every listing in result {

@@ -32,7 +32,7 @@ pub spec fn Turn.ends_as_named(self, log: [Sample], before: Bearing, after: Bear
 }
 
 // An aborted gybe whose heading never gets 25° from where it began.
-pub spec fn Turn.is_only_a_yaw(self, log: [Sample]) -> Bool {
+pub spec fn Turn.is_small_aborted_gybe(self, log: [Sample]) -> Bool {
   (@kind, @outcome) is (:gybe, :aborted)
     and @start <= @end < log.size
     and every at in @start..=@end { apart(log[@start].heading, log[at].heading) < 25 * degree }
@@ -87,21 +87,10 @@ pub spec fn wanders(log: [Sample], first: Int, last: Int) -> Bool {
   }
 }
 
-pub proof fn a_wind_shift_is_no_turn(log: [Sample], heading: Bearing) {
-  require every sample in log { apart(sample.heading, heading) <= 7 * degree }
-  claim find(log).is_empty()
-}
-
-pub proof fn passing_north_is_no_turn(log: [Sample]) {
-  require every sample in log {
-    sample.heading >= 353 * degree or sample.heading <= 7 * degree
-  }
-
-  claim find(log).is_empty()
-}
-
-// Whatever the wind does, and whatever the rest of the log holds, there's no turn within a stretch
-// where the boat holds its heading.
+// Whatever the rest of the log holds, there's no turn within a stretch where the boat holds its
+// heading. That gives two rules of SPEC.md:
+// - A wind shift without a change of heading is no turn, since the wind may do anything here.
+// - The compass passing north is no turn, since 353° and 7° are only 14° apart.
 pub proof fn holding_a_heading_is_no_turn(log: [Sample], first: Size, last: Size) {
   require holds_heading(log, first, last)
   claim every turn in find(log) { turn.start < first or turn.end > last }

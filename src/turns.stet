@@ -83,9 +83,10 @@ pub fn wind_after(log: [Sample], at: Size) -> Bearing {
 }
 
 // Whether waves alone could have done this.
-fn Turn.may_be_a_yaw(self, log: [Sample]) -> Bool {
+fn Turn.could_be_waves(self, log: [Sample]) -> Bool {
   require @start <= @end < log.size
-  claim result == (@is_only_a_yaw(log) or (@is_narrow_gybe(log) and not @changes_course(log)))
+  claim result
+    == (@is_small_aborted_gybe(log) or (@is_narrow_gybe(log) and not @changes_course(log)))
 
   match (@kind, @outcome) {
     (:gybe, :aborted) => @angle(log) < min_aborted_gybe
@@ -250,7 +251,7 @@ fn follow(log: [Sample], onset: Swing) -> (Turn?, Size) {
   claim onset.end <= result.1 < log.size
   claim has_no_gap(log, onset.end, result.1)
   claim if result.0 is some(turn) { turn.start == onset.start and turn.end == result.1 }
-  claim if result.0 is some(turn) { not turn.is_only_a_yaw(log) }
+  claim if result.0 is some(turn) { not turn.is_small_aborted_gybe(log) }
   claim if result.0 is some(turn) and turn.is_narrow_gybe(log) { turn.changes_course(log) }
   claim if result.0 is some(turn) and samples.is_in_time_order(log) and onset.is_one_movement(log) {
     turn.hangs_briefly(log)
@@ -282,7 +283,7 @@ fn follow(log: [Sample], onset: Swing) -> (Turn?, Size) {
   if hangs_too_long and attempt.kind is :gybe { return (none, end) }
   outcome = attempt.outcome(log, swing.start, end) else return (none, end)
   turn = Turn { kind: attempt.kind, outcome, direction: swing.direction, start: swing.start, end }
-  if turn.may_be_a_yaw(log) { return (none, end) }
+  if turn.could_be_waves(log) { return (none, end) }
 
   proof outcome_is_right(log, turn, wind_before(log, turn.start), wind_after(log, end))
   (turn, end)
@@ -320,7 +321,7 @@ pub fn find(log: [Sample]) -> List<Turn> {
   }
 
   // A yaw on a run is no turn, so it can't take samples from another or make that back to back.
-  claim every turn in result { not turn.is_only_a_yaw(log) }
+  claim every turn in result { not turn.is_small_aborted_gybe(log) }
   claim every turn in result {
     if turn.is_narrow_gybe(log) { turn.changes_course(log) }
   }

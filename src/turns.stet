@@ -1,6 +1,6 @@
 // Decides which swings of the heading are tacks and gybes. Only a swing can begin a turn, so the
 // wind alone never does.
-part turn_rules, plain_turns, proofs/turns, proofs/plain_turns
+part outcomes, turn_rules, plain_turns, proofs/turns, proofs/plain_turns
 
 import ./compass { Angle, Bearing, apart, degree, half_circle, right_angle }
 import ./samples { Sample, has_no_gap }
@@ -11,25 +11,18 @@ import ./swings { Direction, Swing, comes_within, heading_changes }
 const wind_span = 10s
 
 // `axis` is the heading, relative to the wind, that the turn goes through. A boat within `zone` of
-// it is in mid-turn, and may hang there for `max_pause` before it goes on or turns back.
-pub table Kind | axis: Int   | zone: Int   | max_pause: Duration {
-  tack         | 0           | 20 * degree | 60s
-  gybe         | half_circle | 10 * degree | 10s
+// it is in mid-turn, and may hang there for `max_pause` before it goes on or turns back. It has
+// `max_square_pause` to go on from square, since neither half of that would be a turn by itself.
+pub table Kind | axis: Int   | zone: Int   | max_pause: Duration | max_square_pause: Duration {
+  tack         | 0           | 20 * degree | 60s                 | 60s
+  gybe         | half_circle | 10 * degree | 10s                 | 60s
 }
 
 // Each swing starts a new pause, so this limits them all together, from the end of the first swing.
 const max_hang = 60s
 
-// This close to dead downwind, the instruments can't tell which gybe the boat is on.
+// A boat this close to the axis is square, and the instruments can't tell which side it's on.
 const square = 5 * degree
-
-// Waves yaw a boat on a run toward dead downwind and back, just as a small aborted gybe would.
-const min_aborted_gybe = 25 * degree
-
-// A yaw can also take the stern through the wind, so a gybe that's narrower than this has to change
-// the mean heading too.
-const wide_gybe = 40 * degree
-const min_change_of_course = 15 * degree
 
 // A stalled tack is one that the boat was never seen to sail out of.
 pub type Outcome = completed | aborted | stalled
@@ -82,24 +75,6 @@ pub fn wind_after(log: [Sample], at: Size) -> Bearing {
   samples.mean_wind_direction(run_after(log, at))
 }
 
-// Whether waves alone could have done this.
-fn Turn.could_be_waves(self, log: [Sample]) -> Bool {
-  require @start <= @end < log.size
-  claim result
-    == (@is_small_aborted_gybe(log) or (@is_narrow_gybe(log) and not @changes_course(log)))
-
-  match (@kind, @outcome) {
-    (:gybe, :aborted) => @angle(log) < min_aborted_gybe
-    (:gybe, :completed) if @angle(log) < wide_gybe => {
-      (before, after) = (run_before(log, @start), run_after(log, @end))
-      if min(samples.duration(before), samples.duration(after)) < wind_span { return true }
-      change = compass.rotation(samples.mean_heading(before), samples.mean_heading(after))
-      change.abs() < min_change_of_course
-    }
-    else => false
-  }
-}
-
 // Whether the boat stays out of mid-turn for a while from `at`, which a yaw doesn't do.
 fn Kind.sails_clear(self, log: [Sample], at: Size) -> Bool {
   wind = wind_after(log, at)
@@ -124,11 +99,12 @@ fn Kind.first_clear(self, log: [Sample], first: Size, last: Size) -> Size? {
   none
 }
 
-// The turn that a swing is heading for, and the angle that it has to go to reach the wind.
-type Attempt { kind: Kind, direction: Direction, to_go: Int }
+// The turn that a swing from `start` is heading for, and the angle it has to go to reach the wind.
+type Attempt { kind: Kind, direction: Direction, start: Size, to_go: Int }
 
 fn Attempt.new(log: [Sample], swing: Swing) -> Attempt {
-  claim result.direction == swing.direction and 0 <= result.to_go < half_circle
+  claim result.direction == swing.direction and result.start == swing.start
+  claim 0 <= result.to_go < half_circle
   claim result.to_go
     == -swing.direction.sign
       * result.kind.off_axis(log[swing.start].heading, wind_before(log, swing.start))
@@ -136,7 +112,7 @@ fn Attempt.new(log: [Sample], swing: Swing) -> Attempt {
   to_wind = compass.rotation(log[swing.start].heading, wind_before(log, swing.start))
   ahead = compass.bearing(swing.direction.sign * to_wind)
   kind: Kind = if ahead < half_circle { :tack } else { :gybe }
-  Attempt { kind, direction: swing.direction, to_go: ahead - kind.axis }
+  Attempt { kind, direction: swing.direction, start: swing.start, to_go: ahead - kind.axis }
 }
 
 // How far the bow or stern has got past the wind. It's negative if it's short.
@@ -154,110 +130,111 @@ fn Attempt.mean_past_after(self, log: [Sample], at: Size) -> Int {
   @direction.sign * @kind.off_axis(samples.mean_heading(run_after(log, at)), wind_after(log, at))
 }
 
-// How long the boat may hang before the `next` swing. Neither half of a gybe that waits square is a
-// turn by itself, so it gets as long as a tack.
+// How long the boat may hang before the `next` swing.
 fn Attempt.max_pause(self, log: [Sample], next: Swing?) -> Duration {
   goes_on_from_square = next is some(swing)
     and swing.direction == @direction
     and @mean_past_before(log, swing.start).abs() <= square
-  if goes_on_from_square { Kind.tack.max_pause } else { @kind.max_pause }
+  if goes_on_from_square { @kind.max_square_pause } else { @kind.max_pause }
 }
 
-// Where the attempt ends, after any more swings that the boat makes from hanging in mid-turn, and
-// whether it would have gone on but for `max_hang`.
-fn Attempt.end(self, log: [Sample], first_swing: Swing) -> (Size, Bool) {
-  require first_swing.end < log.size
-  claim first_swing.end <= result.0 < log.size
-  claim has_no_gap(log, first_swing.end, result.0)
-  claim if samples.is_in_time_order(log) { ends_in_time(log, first_swing.end, result.0) }
-  claim if @past_wind(log, first_swing.end).abs() > @kind.zone {
-    result.0 == first_swing.end and not result.1
-  }
+// What the boat does after a swing.
+type Move =
+  | swings(Swing)    // It swings again from mid-turn.
+  | eases_out(Size)  // By this sample the helm or the wind has taken it out of mid-turn.
+  | stays            // It's out of mid-turn already, or pauses there for too long.
 
+// The move that follows a swing that ended at `end`.
+fn Attempt.next_move(self, log: [Sample], end: Size) -> Move {
+  // No move runs into a plain turn that comes later.
   claim every plain: PlainTurn {
-    if plain.is_in(log) and first_swing.end < plain.start { result.0 < plain.start }
+    if plain.is_in(log) and end < plain.start {
+      match result {
+        :swings(swing) => swing.end < plain.start
+        :eases_out(clear) => clear < plain.start
+        :stays => true
+      }
+    }
   }
 
-  hang_began = log[first_swing.end].time
+  past = @past_wind(log, end)
+  if past.abs() > @kind.zone { return :stays }
+  next = swings.next(log, end)
+  limit = samples.reach_ahead(log, end, @max_pause(log, next))
+  prove every plain: PlainTurn {
+    if plain.is_in(log) and end < plain.start { end < plain.first }
+  } by {
+    hangs_before_it(log, plain, self, end)
+  }
+
+  last = if next is some(swing) { samples.reach_back(log, swing.start, wind_span) } else { limit }
+  if @kind.first_clear(log, end, min(limit, last)) is some(clear) { return :eases_out(clear) }
+
+  swing = next else return :stays
+  if swing.start > limit { return :stays }
+  to_beam = if swing.direction == @direction { right_angle - past } else { right_angle + past }
+  whole = swing.follow(log, to_beam)
+  prove every plain: PlainTurn {
+    if plain.is_in(log) and end < plain.start { whole.end < plain.start }
+  } by {
+    search_meets_it(log, plain, end)
+    earlier_swing_ends_first(log, plain, whole)
+  }
+
+  :swings(whole)
+}
+
+// Why an attempt has no more swings.
+type Exit =
+  | stopped          // The boat made no other move that counts.
+  | eased_out(Size)  // It was out of mid-turn by this sample, within `max_hang`.
+  | swung_too_late   // Only `max_hang` keeps its next swing out.
+
+// An attempt's swings, and the pauses between them, last until the sample `end`.
+type Hang { end: Size, exit: Exit }
+
+// Takes in each swing that the boat makes from mid-turn, until `max_hang` is up.
+fn Attempt.hang(self, log: [Sample], first_swing: Swing) -> Hang {
+  require first_swing.end < log.size
+  claim may_end_at(log, first_swing, result.end)
+  claim if result.exit is :eased_out(clear) { may_end_at(log, first_swing, clear) }
+  claim if @past_wind(log, first_swing.end).abs() > @kind.zone {
+    result.end == first_swing.end and result.exit is :stopped
+  }
+
+  began = log[first_swing.end].time
   var end = first_swing.end
   loop {
-    past = @past_wind(log, end)
-    if past.abs() > @kind.zone { return (end, false) }
-    next = swings.next(log, end)
-    limit = samples.reach_ahead(log, end, @max_pause(log, next))
-    prove every plain: PlainTurn {
-      if plain.is_in(log) and end < plain.start { end < plain.first }
-    } by {
-      hangs_before_it(log, plain, self, end)
+    match @next_move(log, end) {
+      :swings(swing) if log[swing.start].time - began <= max_hang => end = swing.end
+      :swings(_) => return Hang { end, exit: :swung_too_late }
+      :eases_out(clear) if log[clear].time - began <= max_hang => return Hang {
+        end,
+        exit: :eased_out(clear),
+      }
+      :eases_out(_) | :stays => return Hang { end, exit: :stopped }
     }
-
-    // The helm or the wind may take the boat out of mid-turn with no swing. That finishes a tack,
-    // but a boat on a run needn't have been gybing at all.
-    last = if next is some(swing) { samples.reach_back(log, swing.start, wind_span) } else { limit }
-    if @kind.first_clear(log, end, min(limit, last)) is some(clear) {
-      if @kind is :gybe { return (end, false) }
-      if log[clear].time - hang_began > max_hang { return (end, true) }
-      return (clear, false)
-    }
-
-    swing = next else return (end, false)
-    if swing.start > limit { return (end, false) }
-    if log[swing.start].time - hang_began > max_hang { return (end, true) }
-    to_beam = if swing.direction == @direction { right_angle - past } else { right_angle + past }
-    whole = swing.follow(log, to_beam)
-    prove every plain: PlainTurn {
-      if plain.is_in(log) and end < plain.start { whole.end < plain.start }
-    } by {
-      search_meets_it(log, plain, end)
-      earlier_swing_ends_first(log, plain, whole)
-    }
-
-    end = whole.end
   }
 }
 
-// Whether the boat was really on its old tack at `start`, and not just yawing or head to wind.
-fn Attempt.leaves_old_side(self, log: [Sample], start: Size) -> Bool {
-  claim if result { @to_go > 0 } else { @to_go <= @kind.zone }
+// The turn that a swing began, if it did, and the sample from which to look for the next.
+type Finding { turn: Turn?, resume: Size }
 
-  if @to_go <= 0 { return false }
-  if @to_go > @kind.zone { return true }
-  if @kind is :gybe { return @mean_past_before(log, start) < 0 }
-
-  // It may have been headed, or have pinched.
-  for at in samples.reach_back(log, start, @kind.max_pause)..start {
-    if @past_wind(log, at) < 0 and @kind.sails_clear(log, at) { return true }
-  }
-
-  false
-}
-
-// What came of an attempt. It's none for a plain change of course, such as bearing away onto a run,
-// or getting under way from head to wind.
-fn Attempt.outcome(self, log: [Sample], start: Size, end: Size) -> Outcome? {
-  zone = @kind.zone
-  past = @past_wind(log, end)
-  is_through = past > zone or (@kind is :gybe and past > 0 and @mean_past_after(log, end) > 0)
-  if is_through and @leaves_old_side(log, start) { return :completed }
-  if @to_go <= zone or @to_go > right_angle { return none }
-  if past < -zone { return :aborted }
-  if @kind is :tack { :stalled } else { none }
-}
-
-// Follows a swing that has begun. Returns the turn if it is one, and where to look for the next.
-fn follow(log: [Sample], onset: Swing) -> (Turn?, Size) {
+fn examine(log: [Sample], onset: Swing) -> Finding {
   require onset.end < log.size
   proved require onset.start < onset.end and onset.has_true_angle(log)
-  claim onset.end <= result.1 < log.size
-  claim has_no_gap(log, onset.end, result.1)
-  claim if result.0 is some(turn) { turn.start == onset.start and turn.end == result.1 }
-  claim if result.0 is some(turn) { not turn.is_small_aborted_gybe(log) }
-  claim if result.0 is some(turn) and turn.is_narrow_gybe(log) { turn.changes_course(log) }
-  claim if result.0 is some(turn) and samples.is_in_time_order(log) and onset.is_one_movement(log) {
+  claim onset.end <= result.resume < log.size
+  claim has_no_gap(log, onset.end, result.resume)
+  claim if result.turn is some(turn) { turn.start == onset.start and turn.end == result.resume }
+  claim if result.turn is some(turn) { not turn.is_small_aborted_gybe(log) }
+  claim if result.turn is some(turn) and turn.is_narrow_gybe(log) { turn.changes_course(log) }
+  claim if result.turn is some(turn)
+      and samples.is_in_time_order(log)
+      and onset.is_one_movement(log) {
     turn.hangs_briefly(log)
   }
 
-  claim if result.0 is some(turn) {
+  claim if result.turn is some(turn) {
     turn.ends_as_named(log, wind_before(log, turn.start), wind_after(log, turn.end))
       and turn.kind.nears_wind(log, turn.start, turn.end, wind_before(log, turn.start))
       and any at in turn.start + 1..=turn.end {
@@ -274,19 +251,22 @@ fn follow(log: [Sample], onset: Swing) -> (Turn?, Size) {
   zone = attempt.kind.zone
   reaches_old = swing.angle >= attempt.to_go - zone
   reaches_new = -zone <= attempt.past_wind(log, swing.end) <= swing.angle + zone
-  if not (reaches_old and reaches_new) { return (none, swing.end) }
+  if not (reaches_old and reaches_new) { return attempt.finding(none, swing.end) }
 
   proof reaches_from_start(log, swing, attempt.kind, wind_before(log, swing.start))
   proof reaches_from_end(log, swing, attempt.kind, wind_after(log, swing.end))
 
-  (end, hangs_too_long) = attempt.end(log, swing)
-  if hangs_too_long and attempt.kind is :gybe { return (none, end) }
-  outcome = attempt.outcome(log, swing.start, end) else return (none, end)
-  turn = Turn { kind: attempt.kind, outcome, direction: swing.direction, start: swing.start, end }
-  if turn.could_be_waves(log) { return (none, end) }
+  hang = attempt.hang(log, swing)
+  finding = match attempt.kind {
+    :tack => attempt.judge_tack(log, hang)
+    :gybe => attempt.judge_gybe(log, hang)
+  }
 
-  proof outcome_is_right(log, turn, wind_before(log, turn.start), wind_after(log, end))
-  (turn, end)
+  if finding.turn is some(turn) {
+    proof outcome_is_right(log, turn, wind_before(log, turn.start), wind_after(log, turn.end))
+  }
+
+  finding
 }
 
 pub spec fn are_in_order(turns: [Turn]) -> Bool {
@@ -350,18 +330,18 @@ pub fn find(log: [Sample]) -> List<Turn> {
       }
     }
 
-    (found, resume) = follow(log, onset)
+    finding = examine(log, onset)
     prove every plain: PlainTurn {
-      if plain.is_in(log) and from <= plain.start < resume {
-        found is some(turn) and plain.is_found_as(log, turn)
+      if plain.is_in(log) and from <= plain.start < finding.resume {
+        finding.turn is some(turn) and plain.is_found_as(log, turn)
       }
     } by {
       search_meets_it(log, plain, from)
-      following_finds_it(log, plain, onset)
+      examining_finds_it(log, plain, onset)
     }
 
-    if found is some(turn) { turns.push(turn) }
-    from = resume
+    if finding.turn is some(turn) { turns.push(turn) }
+    from = finding.resume
   }
 
   turns

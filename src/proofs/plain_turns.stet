@@ -124,7 +124,7 @@ proof fn swing_ends_on_new_course(log: [Sample], plain: PlainTurn, swing: Swing)
   compare(log, plain, plain.end, swing.end)
 }
 
-// What `follow` has in hand once it has the whole of the swing that began as `onset`.
+// What `examine` has in hand once it has the whole of the swing that began as `onset`.
 proof fn attempt_succeeds(
   log: [Sample],
   plain: PlainTurn,
@@ -151,14 +151,16 @@ proof fn attempt_succeeds(
   wind_is_close(log, plain, swing.end, wind_after(log, swing.end))
 }
 
-proof fn following_finds_it(log: [Sample], plain: PlainTurn, onset: Swing) {
+proof fn examining_finds_it(log: [Sample], plain: PlainTurn, onset: Swing) {
   require plain.is_in(log) and onset.is_one_movement(log) and onset.has_true_angle(log)
-  claim if follow(log, onset) returns (found, resume) {
-    (if onset.start < plain.first { resume < plain.start })
-      and if plain.begins_with(log, onset) { found is some(turn) and plain.is_found_as(log, turn) }
+  claim if examine(log, onset) returns finding {
+    (if onset.start < plain.first { finding.resume < plain.start })
+      and if plain.begins_with(log, onset) {
+        finding.turn is some(turn) and plain.is_found_as(log, turn)
+      }
   }
 
-  if follow(log, onset) returns _ {
+  if examine(log, onset) returns _ {
     attempt = Attempt(log, onset)
     swing = onset.follow(log, attempt.to_go + right_angle)
     if onset.start < plain.first { earlier_swing_ends_first(log, plain, swing) }

@@ -1,6 +1,15 @@
 // Lemmas that relate the angles that the code compares to the headings that the boat went through.
 part of turns
 
+// What `find` needs to know of any sample at which an attempt ends.
+spec fn may_end_at(log: [Sample], first_swing: Swing, end: Int) -> Bool {
+  has_no_gap(log, first_swing.end, end)
+    and (if samples.is_in_time_order(log) { ends_in_time(log, first_swing.end, end) })
+    and every plain: PlainTurn {
+      if plain.is_in(log) and first_swing.end < plain.start { end < plain.start }
+    }
+}
+
 proof fn reaches_from_start(log: [Sample], swing: Swing, kind: Kind, wind: Bearing) {
   require swing.start <= swing.end < log.size and swing.has_true_angle(log)
   require 0

@@ -37,7 +37,7 @@ pub table Obstacle | text: Str {
   wind_shifted     | "the wind shifted"
 }
 
-pub type Verdict = measured(Loss) | unmeasured(Obstacle)
+pub type Measurement = measured(Loss) | unmeasured(Obstacle)
 
 // Velocity made good, in meters a second.
 fn made_good(sample: Sample, kind: Kind, wind: Bearing) -> F64 {
@@ -79,7 +79,7 @@ fn loss(log: [Sample], maneuver: Maneuver, before: [Sample]) -> Loss {
   Loss { entry: so_far[0], turning: so_far[1] - so_far[0], recovery: so_far[2] - so_far[1] }
 }
 
-pub fn measure(log: [Sample], maneuver: Maneuver) -> Verdict {
+pub fn measure(log: [Sample], maneuver: Maneuver) -> Measurement {
   require maneuver.start < log.size
 
   // A turn with no steady sailing before it gets no loss figure.

@@ -1,6 +1,8 @@
 import ./boat { Boat }
 
-fn verdicts(log: [Sample]) -> List<Verdict> { maneuvers.find(log).map(each => measure(log, each)) }
+fn measurements(log: [Sample]) -> List<Measurement> {
+  maneuvers.find(log).map(each => measure(log, each))
+}
 
 fn one_turn(take boat: Boat, turn: F64, dip: F64 = 4.0, lead_in_seconds: Int = 40) -> Boat {
   boat.sail(lead_in_seconds)
@@ -19,12 +21,12 @@ test "a tack or a gybe loses what it does by hand, on either tack and in any win
   (angle, turn) = each((-45.0, 90.0), (45.0, -90.0), (135.0, 90.0), (-135.0, -90.0))
   boat = one_turn(Boat { wind, heading: wind + angle }, turn)
 
-  expect verdicts(boat.log) == [:measured(standard)]
+  expect measurements(boat.log) == [:measured(standard)]
 }
 
 test "a turn that keeps its speed gains ground" {
   // 8 knots for 10 s, at a mean cosine of 0.8985 and not 0.7071.
-  expect verdicts(one_turn(Boat {}, 90.0, dip: 0.0).log)
+  expect measurements(one_turn(Boat {}, 90.0, dip: 0.0).log)
     == [:measured(Loss { entry: 0, turning: -7.9, recovery: 0 })]
 }
 
@@ -32,14 +34,14 @@ test "slowing before the helm goes down is charged to the entry" {
   var boat = one_turn(Boat {}, 90.0)
   for at in 36..40 { boat.log[at].speed = 6 }
 
-  expect verdicts(boat.log) == [:measured(Loss { ..standard, entry: 2.9 })]
+  expect measurements(boat.log) == [:measured(Loss { ..standard, entry: 2.9 })]
 }
 
 test "what the wind instruments read in the turn makes no difference" {
   var boat = one_turn(Boat {}, 90.0)
   for at in 41..50 { boat.log[at].wind_direction = 60 * degree }
 
-  expect verdicts(boat.log) == [:measured(standard)]
+  expect measurements(boat.log) == [:measured(standard)]
 }
 
 test "a vane that reads wide on each tack makes no difference" {
@@ -48,7 +50,7 @@ test "a vane that reads wide on each tack makes no difference" {
     boat.log[at].wind_direction = compass.from_degrees(if at < 45 { 4.0 } else { -4.0 })
   }
 
-  expect verdicts(boat.log) == [:measured(standard)]
+  expect measurements(boat.log) == [:measured(standard)]
 }
 
 test "tacking on a header doesn't pass for good boat handling" {
@@ -58,22 +60,22 @@ test "tacking on a header doesn't pass for good boat handling" {
   boat.sail(20, gain: 4.0)
   boat.sail(30)
 
-  expect verdicts(boat.log) == [:measured(standard)]
+  expect measurements(boat.log) == [:measured(standard)]
 }
 
 test "uneven sampling is weighed by time" {
   boat = one_turn(Boat { hertz: 10 }, 90.0)
   thinned = boat.log.filter(sample => sample.time.seconds() < 55 or sample.time.ms() % 1000 == 0)
 
-  expect verdicts(thinned) == verdicts(boat.log)
-  expect verdicts(thinned) is [:measured(loss)] and loss.total() == 15.7
+  expect measurements(thinned) == measurements(boat.log)
+  expect measurements(thinned) is [:measured(loss)] and loss.total() == 15.7
 }
 
 // At one sample a second, the noise left in the mean wind scatters a figure by about a meter.
 test "waves and noise scatter the figure a little, but don't bias it" {
   boat = one_turn(Boat { hertz: each(1, 10) }, 90.0)
   errors = List.filled_by(100, seed => {
-    [:measured(loss)] = verdicts(boat.log_at_sea(seed)) else panic("no figure with seed {seed}")
+    [:measured(loss)] = measurements(boat.log_at_sea(seed)) else panic("no figure with seed {seed}")
     loss.total() - standard.total()
   })
 
@@ -82,18 +84,18 @@ test "waves and noise scatter the figure a little, but don't bias it" {
 }
 
 test "a figure needs twenty steady seconds before the entry" {
-  expect verdicts(one_turn(Boat {}, 90.0, lead_in_seconds: 25).log) == [:measured(standard)]
-  expect verdicts(one_turn(Boat {}, 90.0, lead_in_seconds: each(0, 24)).log)
+  expect measurements(one_turn(Boat {}, 90.0, lead_in_seconds: 25).log) == [:measured(standard)]
+  expect measurements(one_turn(Boat {}, 90.0, lead_in_seconds: each(0, 24)).log)
     == [:unmeasured(:unsteady)]
 
   var boat = Boat { speed: 4.0 }
   boat.sail(40, gain: 4.0)
-  expect verdicts(one_turn(boat, 90.0, lead_in_seconds: 0).log) == [:unmeasured(:unsteady)]
+  expect measurements(one_turn(boat, 90.0, lead_in_seconds: 0).log) == [:unmeasured(:unsteady)]
 }
 
 test "turns from or onto another leg get no figure" {
-  expect verdicts(one_turn(Boat { heading: 280.0 }, 125.0).log) == [:unmeasured(:reaching)]
-  expect verdicts(one_turn(Boat {}, 180.0).log) == [:unmeasured(:changed_course)]
+  expect measurements(one_turn(Boat { heading: 280.0 }, 125.0).log) == [:unmeasured(:reaching)]
+  expect measurements(one_turn(Boat {}, 180.0).log) == [:unmeasured(:changed_course)]
 }
 
 test "an unfinished recovery gets no figure" {
@@ -101,12 +103,12 @@ test "an unfinished recovery gets no figure" {
   boat.sail(40)
   boat.sail(10, turn: 90.0, gain: -4.0)
   boat.sail(10)
-  expect verdicts(boat.log) == [:unmeasured(:log_breaks_off)]
-  expect verdicts(one_turn(boat, -90.0, dip: 1.0, lead_in_seconds: 0).log)
+  expect measurements(boat.log) == [:unmeasured(:log_breaks_off)]
+  expect measurements(one_turn(boat, -90.0, dip: 1.0, lead_in_seconds: 0).log)
     == [:unmeasured(:back_to_back), :unmeasured(:back_to_back)]
 
   boat.sail(100)
-  expect verdicts(boat.log) == [:unmeasured(:not_regained)]
+  expect measurements(boat.log) == [:unmeasured(:not_regained)]
 }
 
 type Tenths = Int where -1800 <= it <= 1800
@@ -121,8 +123,8 @@ test "a turn keeps its figure just if the wind shifts by 10° or less, from any 
     boat.log[at].wind_direction = compass.bearing(wind + shift * degree / 10)
   }
 
-  [verdict] = verdicts(boat.log) else panic("it's one turn")
-  expect (verdict is :measured(_)) == (shift.abs() <= 100)
+  [measurement] = measurements(boat.log) else panic("it's one turn")
+  expect (measurement is :measured(_)) == (shift.abs() <= 100)
 }
 
 test "any other reason for having no figure is given before a wind shift" {
@@ -139,5 +141,5 @@ test "any other reason for having no figure is given before a wind shift" {
   boat.sail(10, turn, gain: -dip, shift: 15.0)
   boat.sail(seconds)
 
-  expect verdicts(boat.log) == [:unmeasured(reason)]
+  expect measurements(boat.log) == [:unmeasured(reason)]
 }

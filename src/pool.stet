@@ -59,7 +59,7 @@ pub fn analyze(
   }
 
   claim every logged in result.turns {
-    if logged.listing.verdict is :measured(_) { logged.figures.recovery >= min_recovery }
+    if logged.listing.measurement is :measured(_) { logged.figures.recovery >= min_recovery }
   }
 
   turns = ranking.rank(log, width, min_recovery).map(listing => LoggedTurn(name, log, listing))

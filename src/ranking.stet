@@ -1,6 +1,6 @@
 // Decides where in the list each maneuver goes.
 import ./compass { apart, degree }
-import ./losses { Loss, Meters, Verdict }
+import ./losses { Loss, Meters, Measurement }
 import ./maneuvers { Maneuver }
 import ./recoveries
 import ./samples { Sample }
@@ -16,7 +16,12 @@ pub type WindSpeed = Decimal(1)
 // A band runs from `low` knots up to, but not including, `high`.
 pub type Section = ranked(kind: Kind, low: Int, high: Int) | aborted | back_to_back | unmeasured
 
-pub data Listing { section: Section, maneuver: Maneuver, verdict: Verdict, wind_speed: WindSpeed }
+pub data Listing {
+  section: Section,
+  maneuver: Maneuver,
+  measurement: Measurement,
+  wind_speed: WindSpeed,
+}
 
 // Bands start at multiples of their width, so a wind is in just one.
 spec fn is_band_of(wind_speed: WindSpeed, low: Int, high: Int, width: BandWidth) -> Bool {
@@ -25,21 +30,21 @@ spec fn is_band_of(wind_speed: WindSpeed, low: Int, high: Int, width: BandWidth)
 
 fn section(
   maneuver: Maneuver,
-  verdict: Verdict,
+  measurement: Measurement,
   wind_speed: WindSpeed,
   width: BandWidth,
 ) -> Section {
   claim (result is :ranked(_, _, _))
     == (maneuver.turn.outcome is :completed
       and not maneuver.is_back_to_back()
-      and verdict is :measured(_))
+      and measurement is :measured(_))
   claim if result is :ranked(kind, low, high) {
     kind == maneuver.turn.kind and is_band_of(wind_speed, low, high, width)
   }
 
   if maneuver.turn.outcome is not :completed { return :aborted }
   if maneuver.is_back_to_back() { return :back_to_back }
-  if verdict is :unmeasured(_) { return :unmeasured }
+  if measurement is :unmeasured(_) { return :unmeasured }
   low = wind_speed.to_int(:floor).floor_div(width) * width
   :ranked(maneuver.turn.kind, low, low + width)
 }
@@ -58,17 +63,22 @@ fn mean_wind_speed(run: [Sample]) -> WindSpeed {
 }
 
 fn Listing.new(log: [Sample], maneuver: Maneuver, width: BandWidth) -> Listing {
-  verdict = losses.measure(log, maneuver)
+  measurement = losses.measure(log, maneuver)
   wind_speed = mean_wind_speed(maneuvers.lead_in(log, maneuver.start))
-  Listing { section: section(maneuver, verdict, wind_speed, width), maneuver, verdict, wind_speed }
+  Listing {
+    section: section(maneuver, measurement, wind_speed, width),
+    maneuver,
+    measurement,
+    wind_speed,
+  }
 }
 
 pub fn Listing.loss(self) -> Loss? {
-  if @verdict is :measured(loss) { loss } else { none }
+  if @measurement is :measured(loss) { loss } else { none }
 }
 
 pub fn Listing.sort_key(self) -> (Int, Int, Int, Int, Meters) {
-  match (@section, @verdict) {
+  match (@section, @measurement) {
     (:ranked(kind, low, high), :measured(loss)) => (0, Int(kind), low, high, loss.total())
     (:ranked(_, _, _), :unmeasured(_)) => panic("a ranked turn has a loss")
     (:aborted, _) => (1, 0, 0, 0, 0)
@@ -83,8 +93,8 @@ pub spec fn is_in_order_of_loss(listings: [Listing]) -> Bool {
     every upper in 0..lower {
       if listings[upper].section is :ranked(_, _, _)
           and listings[upper].section == listings[lower].section
-          and listings[upper].verdict is :measured(better)
-          and listings[lower].verdict is :measured(worse) {
+          and listings[upper].measurement is :measured(better)
+          and listings[lower].measurement is :measured(worse) {
         better.total() <= worse.total()
       }
     }
@@ -116,7 +126,7 @@ pub fn rank(log: [Sample], width: BandWidth, min_recovery: Duration = 0s) -> Lis
     any listing in result { listing.maneuver == maneuver }
   }
 
-  claim every listing in result { listing.verdict == losses.measure(log, listing.maneuver) }
+  claim every listing in result { listing.measurement == losses.measure(log, listing.maneuver) }
   claim is_in_order_of_loss(result) and keeps_sections_together(result)
 
   // A turn fits just one of these, so every completed turn that has a figure is ranked.
@@ -125,8 +135,8 @@ pub fn rank(log: [Sample], width: BandWidth, min_recovery: Duration = 0s) -> Lis
     is_completed = maneuver.turn.outcome is :completed
     is_clean = is_completed and not maneuver.is_back_to_back()
     match listing.section {
-      :ranked(_, _, _) => is_clean and listing.verdict is :measured(_)
-      :unmeasured => is_clean and listing.verdict is :unmeasured(_)
+      :ranked(_, _, _) => is_clean and listing.measurement is :measured(_)
+      :unmeasured => is_clean and listing.measurement is :unmeasured(_)
       :back_to_back => is_completed and maneuver.is_back_to_back()
       :aborted => not is_completed
     }
@@ -144,14 +154,14 @@ pub fn rank(log: [Sample], width: BandWidth, min_recovery: Duration = 0s) -> Lis
   }
 
   claim every listing in result {
-    if listing.verdict is :measured(_) {
+    if listing.measurement is :measured(_) {
       steady.is_settled(maneuvers.lead_in(log, listing.maneuver.start))
     }
   }
 
   // A loss is the progress along the wind that steady sailing would have made, less the boat's.
   claim every listing in result {
-    if listing.verdict is :measured(loss) { loss.is_shortfall_of(log, listing.maneuver) }
+    if listing.measurement is :measured(loss) { loss.is_shortfall_of(log, listing.maneuver) }
   }
 
   // A turn within 25 seconds of the end of any earlier maneuver has no figure, and isn't ranked.
@@ -160,7 +170,7 @@ pub fn rank(log: [Sample], width: BandWidth, min_recovery: Duration = 0s) -> Lis
       if samples.is_in_time_order(log)
           and earlier.maneuver.start < later.maneuver.start
           and later.maneuver.closely_follows(log, earlier.maneuver) {
-        later.verdict is :unmeasured(_) and later.section is :back_to_back | :aborted
+        later.measurement is :unmeasured(_) and later.section is :back_to_back | :aborted
       }
     }
   }
@@ -168,7 +178,7 @@ pub fn rank(log: [Sample], width: BandWidth, min_recovery: Duration = 0s) -> Lis
   // No turn has a figure with a recovery that's shorter than was asked for.
   claim every listing in result {
     maneuver = listing.maneuver
-    if listing.verdict is :measured(_) {
+    if listing.measurement is :measured(_) {
       log[maneuver.end].time - log[maneuver.turn.end].time >= min_recovery
     }
   }
@@ -233,7 +243,7 @@ pub proof fn a_good_turn_is_measured(
   claim if rank(log, width, min_recovery) returns listings {
     any listing in listings {
       listing.maneuver == maneuver
-        and listing.verdict is :measured(_)
+        and listing.measurement is :measured(_)
         and if maneuver.turn.outcome is :completed { listing.section is :ranked(_, _, _) }
     }
   }
@@ -269,7 +279,7 @@ pub proof fn a_wind_shift_leaves_no_figure(
 
   claim every listing in rank(log, width, min_recovery) {
     if listing.maneuver == maneuver {
-      listing.verdict is :unmeasured(_) and listing.section is not :ranked(_, _, _)
+      listing.measurement is :unmeasured(_) and listing.section is not :ranked(_, _, _)
     }
   }
 }
@@ -289,7 +299,7 @@ pub proof fn a_cut_off_recovery_leaves_no_figures(
 
   claim every listing in rank(log, width, min_recovery) {
     if listing.maneuver == found[index] or listing.maneuver == found[index + 1] {
-      listing.verdict is :unmeasured(_) and listing.section is :back_to_back | :aborted
+      listing.measurement is :unmeasured(_) and listing.section is :back_to_back | :aborted
     }
   }
 }

@@ -73,7 +73,7 @@ fn unranked_table(turns: [LoggedTurn], names_logs: Bool) -> Text {
     turn = listing.maneuver.turn
     label = if turn.outcome is :stalled { "stalled tack" } else { turn.kind.name }
     var row = cells(label, logged, names_logs)
-    if listing.verdict is :unmeasured(obstacle) and listing.section is not :back_to_back {
+    if listing.measurement is :unmeasured(obstacle) and listing.section is not :back_to_back {
       row.push(obstacle.text)
     }
 
@@ -155,7 +155,7 @@ fn Row.new(logged: LoggedTurn, place: Int, names_logs: Bool) -> Row {
     turning_meters: loss?.turning,
     recovery_meters: loss?.recovery,
     loss_meters: loss?.total(),
-    note: if listing.verdict is :unmeasured(obstacle) { obstacle.text } else { none },
+    note: if listing.measurement is :unmeasured(obstacle) { obstacle.text } else { none },
   }
 }
 

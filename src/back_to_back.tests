@@ -86,7 +86,7 @@ test "in any even series, a tack is ranked only after 20 seconds at 95% of full 
   inertia: Inertia,
 ) {
   log = even_tacks(tacks: 5, rest: rest, inertia: inertia).log
-  ranked = ranking.rank(log, 5).filter(listing => listing.section is :ranked(_, _, _))
+  ranked = ranking.classify(log, 5).filter(listing => listing.section is :ranked(_, _, _))
   for listing in ranked {
     start = listing.maneuver.turn.start
     expect log[start - 20..=start].all(sample => sample.speed >= 5.7)

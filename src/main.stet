@@ -64,10 +64,10 @@ fn repeated_name(names: [Text]) -> Text? {
 
 fn main() -> u8 {
   // Some of the claims about the analysis rely on this.
-  claim before ranking.rank(analyzed, _, _) { samples.is_in_time_order(analyzed) }
+  claim before ranking.classify(analyzed, _, _) { samples.is_in_time_order(analyzed) }
 
   // No list is made from headings that jump three times in 300 seconds.
-  claim before ranking.rank(analyzed, _, _) { jumps.has_no_burst(analyzed) }
+  claim before ranking.classify(analyzed, _, _) { jumps.has_no_burst(analyzed) }
 
   // Every log's recoveries are given the time that was asked for.
   claim before pool.analyze(_, _, _, min_recovery) {

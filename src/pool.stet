@@ -36,7 +36,7 @@ fn LoggedTurn.new(log_name: Str, log: [Sample], listing: Listing) -> LoggedTurn 
   LoggedTurn { log_name, onset: log[maneuver.turn.start], listing, figures: Figures(log, maneuver) }
 }
 
-// One log's turns, as they rank on their own.
+// One log's turns, in order of time.
 pub type Analysis {
   pub readonly name: Text,
   pub readonly sample_count: Size,
@@ -49,7 +49,7 @@ pub fn analyze(
   width: BandWidth,
   min_recovery: Duration = 0s,
 ) -> Analysis {
-  claim result.turns.map(logged => logged.listing) == ranking.rank(log, width, min_recovery)
+  claim result.turns.map(logged => logged.listing) == ranking.classify(log, width, min_recovery)
   claim result.name == name and result.sample_count == log.size
   claim every logged in result.turns {
     maneuver = logged.listing.maneuver
@@ -62,7 +62,7 @@ pub fn analyze(
     if logged.listing.measurement is :measured(_) { logged.figures.recovery >= min_recovery }
   }
 
-  turns = ranking.rank(log, width, min_recovery).map(listing => LoggedTurn(name, log, listing))
+  turns = ranking.classify(log, width, min_recovery).map(listing => LoggedTurn(name, log, listing))
   Analysis { name, sample_count: log.size, turns }
 }
 

@@ -68,6 +68,7 @@ pub fn Listing.loss(self) -> Loss? {
   if @measurement is :measured(loss) { loss } else { none }
 }
 
+// Puts each section's turns together, and those that are ranked in order of loss.
 pub fn Listing.sort_key(self) -> (Int, Int, Int, Int, Meters) {
   match (@section, @measurement) {
     (:ranked(kind, low, high), :measured(loss)) => (0, Int(kind), low, high, loss.total())
@@ -78,22 +79,14 @@ pub fn Listing.sort_key(self) -> (Int, Int, Int, Int, Meters) {
   }
 }
 
-// Puts each section's turns together. Those that aren't ranked, or that tie, keep their order.
-fn arrange(listings: [Listing]) -> List<Listing> {
-  claim is_permutation(result, listings)
-  claim is_in_order_of_loss(result) and keeps_sections_together(result)
-
-  listings.sorted_by(listing => listing.sort_key())
-}
-
-pub fn rank(log: [Sample], width: BandWidth, min_recovery: Duration = 0s) -> List<Listing> {
-  claim is_permutation(result.map(listing => listing.maneuver), maneuvers.find(log, min_recovery))
+// A listing for each of the log's maneuvers, in order of time. `pool.merge` sorts them.
+pub fn classify(log: [Sample], width: BandWidth, min_recovery: Duration = 0s) -> List<Listing> {
+  claim result.map(listing => listing.maneuver) == maneuvers.find(log, min_recovery)
   claim every maneuver in maneuvers.find(log, min_recovery) {
     any listing in result { listing.maneuver == maneuver }
   }
 
   claim every listing in result { listing.measurement == losses.measure(log, listing.maneuver) }
-  claim is_in_order_of_loss(result) and keeps_sections_together(result)
 
   // A turn fits just one of these, so every completed turn that has a figure is ranked.
   claim every listing in result {
@@ -119,8 +112,5 @@ pub fn rank(log: [Sample], width: BandWidth, min_recovery: Duration = 0s) -> Lis
     is_mean_wind_speed(listing.wind_speed, maneuvers.lead_in(log, listing.maneuver.start))
   }
 
-  found = maneuvers.find(log, min_recovery)
-  listings = found.map(maneuver => Listing(log, maneuver, width))
-  prove listings.map(listing => listing.maneuver) == found
-  arrange(listings)
+  maneuvers.find(log, min_recovery).map(maneuver => Listing(log, maneuver, width))
 }

@@ -1,4 +1,5 @@
 import ./boat { Boat }
+import ./pool
 
 // Tacks once a minute, in each of these winds and with each of these dips in speed.
 fn beat(tacks: [(F64, F64)]) -> Boat {
@@ -15,7 +16,8 @@ fn beat(tacks: [(F64, F64)]) -> Boat {
 
 // Each turn's section, and the second at which it began.
 fn places(boat: Boat, width: BandWidth = 5) -> List<(Section, Int)> {
-  rank(boat.log, width).map(listing => (listing.section, Int(listing.maneuver.turn.start)))
+  listed = pool.merge([pool.analyze("-", boat.log, width)])
+  listed.map(logged => (logged.listing.section, Int(logged.listing.maneuver.turn.start)))
 }
 
 test "the lightest wind comes first, then the smallest loss, then the earliest turn" {

@@ -42,14 +42,14 @@ pub proof fn a_figure_is_measured_against_steady_sailing(
   width: BandWidth,
   min_recovery: Duration,
 ) {
-  claim every listing in rank(log, width, min_recovery) {
+  claim every listing in classify(log, width, min_recovery) {
     if listing.measurement is :measured(_) {
       steady.is_settled(maneuvers.lead_in(log, listing.maneuver.start))
     }
   }
 
   // A loss is the progress along the wind that steady sailing would have made, less the boat's.
-  claim every listing in rank(log, width, min_recovery) {
+  claim every listing in classify(log, width, min_recovery) {
     if listing.measurement is :measured(loss) { loss.is_shortfall_of(log, listing.maneuver) }
   }
 }
@@ -60,7 +60,7 @@ pub proof fn a_figure_has_its_whole_recovery(
   min_recovery: Duration,
 ) {
   // No turn has a figure with a recovery that's shorter than was asked for.
-  claim every listing in rank(log, width, min_recovery) {
+  claim every listing in classify(log, width, min_recovery) {
     maneuver = listing.maneuver
     if listing.measurement is :measured(_) {
       log[maneuver.end].time - log[maneuver.turn.end].time >= min_recovery
@@ -74,8 +74,8 @@ pub proof fn a_turn_soon_after_another_has_no_figure(
   min_recovery: Duration,
 ) {
   // A turn within 25 seconds of the end of any earlier maneuver has no figure, and isn't ranked.
-  claim every later in rank(log, width, min_recovery) {
-    every earlier in rank(log, width, min_recovery) {
+  claim every later in classify(log, width, min_recovery) {
+    every earlier in classify(log, width, min_recovery) {
       if samples.is_in_time_order(log)
           and earlier.maneuver.start < later.maneuver.start
           and later.maneuver.closely_follows(log, earlier.maneuver) {
@@ -87,12 +87,12 @@ pub proof fn a_turn_soon_after_another_has_no_figure(
 
 pub proof fn no_yaw_is_listed(log: [Sample], width: BandWidth, min_recovery: Duration) {
   // No aborted gybe is listed with an angle under 25°.
-  claim every listing in rank(log, width, min_recovery) {
+  claim every listing in classify(log, width, min_recovery) {
     not listing.maneuver.turn.is_small_aborted_gybe(log)
   }
 
   // No completed gybe under 40° is listed unless its mean heading changed by 15°.
-  claim every listing in rank(log, width, min_recovery) {
+  claim every listing in classify(log, width, min_recovery) {
     turn = listing.maneuver.turn
     if turn.is_narrow_gybe(log) { turn.changes_course(log) }
   }
@@ -104,7 +104,7 @@ pub proof fn nothing_is_measured_across_a_gap(
   min_recovery: Duration,
 ) {
   // There's no gap in a maneuver, or in the sailing before it that it's compared with.
-  claim every listing in rank(log, width, min_recovery) {
+  claim every listing in classify(log, width, min_recovery) {
     maneuver = listing.maneuver
     first = maneuver.start + 1 - maneuvers.lead_in(log, maneuver.start).size
     samples.has_no_gap(log, first, maneuver.end)
@@ -146,7 +146,7 @@ pub proof fn a_good_turn_is_measured(
 
   require apart(wind, samples.mean_wind_direction(after)) <= 10 * degree
 
-  claim if rank(log, width, min_recovery) returns listings {
+  claim if classify(log, width, min_recovery) returns listings {
     any listing in listings {
       listing.maneuver == maneuver
         and listing.measurement is :measured(_)
@@ -183,7 +183,7 @@ pub proof fn a_wind_shift_leaves_no_figure(
   require apart(samples.mean_wind_direction(before), samples.mean_wind_direction(after))
     > 10 * degree
 
-  claim every listing in rank(log, width, min_recovery) {
+  claim every listing in classify(log, width, min_recovery) {
     if listing.maneuver == maneuver {
       listing.measurement is :unmeasured(_) and listing.section is not :ranked(_, _, _)
     }
@@ -203,7 +203,7 @@ pub proof fn a_cut_off_recovery_leaves_no_figures(
 
   require index + 1 < found.size and found[index].is_cut_off(log, found[index + 1].turn)
 
-  claim every listing in rank(log, width, min_recovery) {
+  claim every listing in classify(log, width, min_recovery) {
     if listing.maneuver == found[index] or listing.maneuver == found[index + 1] {
       listing.measurement is :unmeasured(_) and listing.section is :back_to_back | :aborted
     }

@@ -126,14 +126,14 @@ test "the shortest gap costs a turn its figure, from the steady sailing to the e
     var log = copy whole
     for at in cut..log.size { log[at].time += 4s + 1us }
 
-    has_figure = ranking.rank(log, 5).any(listing => listing.measurement is :measured(_))
+    has_figure = ranking.classify(log, 5).any(listing => listing.measurement is :measured(_))
     expect has_figure == (cut <= 5 or cut > 63)
   }
 }
 
 fn expect_ghost_leads(log: [Sample], min_recovery: Duration) {
   positions = track(log)
-  listings = ranking.rank(log, 5, min_recovery)
+  listings = ranking.classify(log, 5, min_recovery)
   expect listings.count(listing => listing.measurement is :measured(_)) >= 2
   for listing in listings {
     :measured(loss) = listing.measurement else continue

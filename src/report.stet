@@ -4,7 +4,7 @@ import unicode
 import ./losses { Meters }
 import ./medians
 import ./pool { Analysis, LoggedTurn }
-import ./ranking { Section }
+import ./ranking { Listing, Section }
 import ./samples { Knots }
 
 const legend = """
@@ -28,79 +28,92 @@ fn phase_cell(span: Duration, lost: Meters?) -> Text {
   "{seconds} {meters.text().pad_start(5)}m"
 }
 
-fn headings(label: Str, names_logs: Bool) -> List<Text> {
-  var row: List<Text> = [label]
-  if names_logs { row.push("Log") }
-  row + ["Time", "From", "Wind", "Speed", "Lowest", "Angle", "Entry", "Turning", "Recovery", "Loss"]
+// The list's columns, from left to right.
+table Column | heading: Str | align: unicode.Align {
+  place      | "#"          | :left
+  turn       | "Turn"       | :left
+  log        | "Log"        | :left
+  time       | "Time"       | :left
+  from       | "From"       | :left
+  wind       | "Wind"       | :right
+  speed      | "Speed"      | :right
+  lowest     | "Lowest"     | :right
+  angle      | "Angle"      | :right
+  entry      | "Entry"      | :right
+  turning    | "Turning"    | :right
+  recovery   | "Recovery"   | :right
+  loss       | "Loss"       | :right
+  note       | ""           | :left
 }
 
-fn cells(label: Str, logged: LoggedTurn, names_logs: Bool) -> List<Text> {
+fn names_logs(analyses: [Analysis]) -> Bool { analyses.size > 1 }
+
+fn Column.is_shown(self, analyses: [Analysis], section: Section) -> Bool {
+  match self {
+    :place => section is :ranked(_, _, _)
+    :turn => section is not :ranked(_, _, _)
+    :log => names_logs(analyses)
+    :note => section is :aborted | :unmeasured
+    else => true
+  }
+}
+
+// Why the turn has no loss figure.
+fn note(listing: Listing) -> Text? {
+  if listing.measurement is :unmeasured(obstacle) { obstacle.text } else { none }
+}
+
+fn Column.cell(self, logged: LoggedTurn, place: Int) -> Text {
   (listing, figures) = (logged.listing, logged.figures)
+  turn = listing.maneuver.turn
   loss = listing.loss()
-  var row: List<Text> = [label]
-  if names_logs { row.push(logged.log_name) }
-  row + [
-    logged.onset.stamp,
-    listing.maneuver.turn.from().name,
-    "{listing.wind_speed}",
-    "{figures.speed_before}",
-    "{figures.lowest_speed}",
-    "{figures.degrees}°",
-    phase_cell(figures.entry, loss?.entry),
-    phase_cell(figures.turning, loss?.turning),
-    phase_cell(figures.recovery, loss?.recovery),
-    loss.map(lost => "{lost.total()}m") else "-",
-  ]
+  match self {
+    :place => "{place}"
+    :turn => if turn.outcome is :stalled { "stalled tack" } else { turn.kind.name }
+    :log => logged.log_name
+    :time => logged.onset.stamp
+    :from => turn.from().name
+    :wind => "{listing.wind_speed}"
+    :speed => "{figures.speed_before}"
+    :lowest => "{figures.lowest_speed}"
+    :angle => "{figures.degrees}°"
+    :entry => phase_cell(figures.entry, loss?.entry)
+    :turning => phase_cell(figures.turning, loss?.turning)
+    :recovery => phase_cell(figures.recovery, loss?.recovery)
+    :loss => loss.map(lost => "{lost.total()}m") else "-"
+    :note => note(listing) else ""
+  }
 }
 
-// Each row is its `cells`, and perhaps a note. The eight figures, from Wind to Loss, align right.
-fn format_rows(rows: [List<Text>], names_logs: Bool) -> Text {
-  words = List.filled(if names_logs { 4 } else { 3 }, unicode.Align.left)
-  unicode.format_table(rows, words + List.filled(8, unicode.Align.right))
-}
-
-fn ranked_table(turns: [LoggedTurn], names_logs: Bool) -> Text {
+// The title of one section's turns, with their median loss if they're ranked.
+fn caption(turns: [LoggedTurn]) -> Text {
+  section = turns[0].listing.section
+  if section is not :ranked(_, _, _) { return title(section) }
   median = medians.median(turns.filter_map(logged => logged.listing.loss()?.total()))
-  var rows: List<List<Text>> = [headings("#", names_logs)]
-  for index, logged in turns { rows.push(cells("{index + 1}", logged, names_logs)) }
-  "{title(turns[0].listing.section)}, median loss {median}m\n{format_rows(rows, names_logs)}"
+  "{title(section)}, median loss {median}m"
 }
 
-fn unranked_table(turns: [LoggedTurn], names_logs: Bool) -> Text {
-  var rows: List<List<Text>> = [headings("Turn", names_logs)]
-  for logged in turns {
-    listing = logged.listing
-    turn = listing.maneuver.turn
-    label = if turn.outcome is :stalled { "stalled tack" } else { turn.kind.name }
-    var row = cells(label, logged, names_logs)
-    if listing.measurement is :unmeasured(obstacle) and listing.section is not :back_to_back {
-      row.push(obstacle.text)
-    }
-
-    rows.push(row)
+fn format_table(columns: [Column], turns: [LoggedTurn]) -> Text {
+  var rows: List<List<Text>> = [columns.map(column => Text(column.heading))]
+  for index, logged in turns {
+    rows.push(columns.map(column => column.cell(logged, index + 1)))
   }
 
-  "{title(turns[0].listing.section)}\n{format_rows(rows, names_logs)}"
+  unicode.format_table(rows, columns.map(column => column.align))
 }
 
 pub fn first_line(analyses: [Analysis]) -> Text {
   turns = analyses.sum(analysis => analysis.turns.size).with_noun("turn", "turns")
   sample_count = analyses.sum(analysis => analysis.sample_count).with_noun("sample", "samples")
-  source = if analyses.size > 1 { " from {analyses.size.with_commas()} logs" } else { "" }
+  source = if names_logs(analyses) { " from {analyses.size.with_commas()} logs" } else { "" }
   "{turns} in {sample_count}{source}\n"
 }
 
 pub fn text(analyses: [Analysis], turns: [LoggedTurn]) -> Text {
-  names_logs = analyses.size > 1
   var parts: List<Text> = [first_line(analyses)]
   for group in turns.chunks_by(logged => logged.listing.section) {
-    parts.push(
-      if group[0].listing.section is :ranked(_, _, _) {
-        ranked_table(group, names_logs)
-      } else {
-        unranked_table(group, names_logs)
-      }
-    )
+    columns = Column.all.filter(column => column.is_shown(analyses, group[0].listing.section))
+    parts.push("{caption(group)}\n{format_table(columns, group)}")
   }
 
   if not turns.is_empty() { parts.push("{legend}\n") }
@@ -132,14 +145,14 @@ data Row {
 
 Row is csv.Csv
 
-fn Row.new(logged: LoggedTurn, place: Int, names_logs: Bool) -> Row {
+fn Row.new(logged: LoggedTurn, place: Int, take log: Text?) -> Row {
   (listing, figures) = (logged.listing, logged.figures)
   turn = listing.maneuver.turn
   loss = listing.loss()
   Row {
     section: title(listing.section),
     rank: if listing.section is :ranked(_, _, _) { place } else { none },
-    log: if names_logs { logged.log_name } else { none },
+    log,
     time: logged.onset.stamp,
     turn: turn.kind.name,
     outcome: turn.outcome.name,
@@ -155,13 +168,12 @@ fn Row.new(logged: LoggedTurn, place: Int, names_logs: Bool) -> Row {
     turning_meters: loss?.turning,
     recovery_meters: loss?.recovery,
     loss_meters: loss?.total(),
-    note: if listing.measurement is :unmeasured(obstacle) { obstacle.text } else { none },
+    note: note(listing),
   }
 }
 
 pub fn spreadsheet(analyses: [Analysis], turns: [LoggedTurn]) -> Text {
-  names_logs = analyses.size > 1
-  header = csv.column_names<Row>().filter(name => names_logs or name != "log")
+  header = csv.column_names<Row>().filter(name => names_logs(analyses) or name != "log")
 
   // The only text from a log is a time that has been parsed, so a log can't make a cell a formula.
   // Its name is the user's own, and is written as given.
@@ -169,7 +181,10 @@ pub fn spreadsheet(analyses: [Analysis], turns: [LoggedTurn]) -> Text {
   writer.write_row(header)
   writer.use_header(header)
   for group in turns.chunks_by(logged => logged.listing.section) {
-    for index, logged in group { writer.write_record(Row(logged, index + 1, names_logs)) }
+    for index, logged in group {
+      log: Text? = if names_logs(analyses) { logged.log_name } else { none }
+      writer.write_record(Row(logged, index + 1, log))
+    }
   }
 
   writer.take_text()

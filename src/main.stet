@@ -1,12 +1,12 @@
 import cli
 import io
 import system
-import ./comparison
+import ./comparison { Grouping, Standings }
 import ./comparison_report
 import ./jumps
 import ./log_file { Contents }
 import ./overlaps
-import ./pool { Analysis }
+import ./pool { Analysis, LoggedTurn }
 import ./ranking
 import ./report
 import ./samples
@@ -19,7 +19,7 @@ data Options {
   logs: Logs,                     // CSV with time, heading, speed, wind_direction and wind_speed
   band: ranking.BandWidth = 5,    // how wide each band of wind strength is
   recovery: RecoverySeconds = 0,  // measure each recovery for at least this long
-  by: comparison.Grouping?,       // compare groups of turns, in place of the list
+  by: Grouping?,                  // compare groups of turns, in place of the list
   csv: Bool,                      // print the list or the comparison as CSV
 }
 
@@ -30,8 +30,11 @@ Options is cli.Cli {
   logs as "LOG", band as "--band KNOTS", recovery as "--recovery SECONDS", by as "--by"
 }
 
+// Why the run ends early.
+type Stop { exit_code: u8, message: Text }
+
 // Says what's missing from the log, since turns may be missing with it.
-fn warn(prefix: Str, contents: Contents) {
+fn warn_about_log(prefix: Str, contents: Contents) {
   log = contents.samples
   var gaps = 0
   for at in 1..log.size {
@@ -48,18 +51,85 @@ fn warn(prefix: Str, contents: Contents) {
   }
 }
 
-fn stop(exit_code: u8, message: Str) -> u8 {
-  io.report(exit_code, "tack-cost: {system.unquoted_line(message)}")
+fn warn_about_sides(by: Grouping, compared: [Standings]) {
+  if by is :side and compared.any(standings => standings.has_clearly_worse()) {
+    io.print_error("tack-cost: {side_warning}")
+  }
 }
 
-fn repeated_name(names: [Text]) -> Text? {
+fn refuse_repeated_name(logs: [cli.FileOrDash]) {
   var seen = Set<Text>()
-  for name in names {
-    if seen.has(name) { return name }
+  for log in logs {
+    name = Text(log.text())
+    if seen.has(name) {
+      fail Stop { exit_code: 2, message: "the log {name} was given twice" }
+    }
+
     seen.add(name)
   }
+}
 
-  none
+fn refuse_overlap(turns: [LoggedTurn]) {
+  (first, second) = overlaps.find(turns) else return
+  names = "{turns[first].log_name} and {turns[second].log_name}"
+  message = "{names} overlap: both have the turn at time {turns[first].onset.stamp}"
+  fail Stop { exit_code: 1, message }
+}
+
+// A warning or an error names the log, unless it's the only one.
+fn read_log(log: cli.FileOrDash, is_only_log: Bool) -> Contents {
+  prefix = if is_only_log { "" } else { "{log.text()}: " }
+  bytes = io.reader_or_stdin(log.path()).read_all() catch e {
+    fail Stop { exit_code: 2, message: if is_only_log { "{e}" } else { "{prefix}{e.reason}" } }
+  }
+
+  // Bytes that aren't UTF-8 are harmless in a column that isn't used, and refused in one that is.
+  contents = log_file.parse(bytes.utf8_lossy()) catch e {
+    fail Stop { exit_code: 1, message: "{prefix}{e}" }
+  }
+
+  warn_about_log(prefix, contents)
+  contents
+}
+
+fn analyze_logs(options: Options) -> List<Analysis> {
+  var analyses = List<Analysis>()
+  for log in options.logs {
+    contents = read_log(log, is_only_log: options.logs.size == 1)
+    analyses.push(pool.analyze(log.text(), contents.samples, options.band, 1s * options.recovery))
+  }
+
+  analyses
+}
+
+fn list_output(analyses: [Analysis], turns: [LoggedTurn], as_csv: Bool) -> Text {
+  if as_csv { report.spreadsheet(analyses, turns) } else { report.text(analyses, turns) }
+}
+
+fn comparison_output(analyses: [Analysis], compared: [Standings], as_csv: Bool) -> Text {
+  if as_csv { return comparison_report.spreadsheet(compared) }
+  comparison_report.text(analyses, compared)
+}
+
+// A log's name may not be UTF-8, and CSV has it as given.
+fn print(output: Str) {
+  io.with_stdout(add => add(system.raw_name_bytes(output))) catch e {
+    fail Stop { exit_code: 3, message: "the output is incomplete: {e}" }
+  }
+}
+
+fn run(options: Options) {
+  refuse_repeated_name(options.logs)
+  analyses = analyze_logs(options)
+  turns = pool.merge(analyses)
+  refuse_overlap(turns)
+  if options.by is some(by) {
+    compared = comparison.compare(analyses.map(analysis => analysis.name), turns, by)
+    warn_about_sides(by, compared)
+    print(comparison_output(analyses, compared, options.csv))
+  } else {
+    print(list_output(analyses, turns, options.csv))
+  }
 }
 
 fn main() -> u8 {
@@ -109,51 +179,8 @@ fn main() -> u8 {
   }
 
   options = cli.read<Options>("tack-cost") catch e { return cli.report(e) }
-  if repeated_name(options.logs.map(log => Text(log.text()))) is some(name) {
-    return stop(2, "the log {name} was given twice")
-  }
-
-  is_one_log = options.logs.size == 1
-  var analyses = List<Analysis>()
-  for log in options.logs {
-    prefix = if is_one_log { "" } else { "{log.text()}: " }
-    bytes = io.reader_or_stdin(log.path()).read_all() catch e {
-      return stop(2, if is_one_log { "{e}" } else { "{prefix}{e.reason}" })
-    }
-
-    // Bytes that aren't UTF-8 are harmless in a column that isn't used, and are refused in one that
-    // is.
-    contents = log_file.parse(bytes.utf8_lossy()) catch e { return stop(1, "{prefix}{e}") }
-    warn(prefix, contents)
-    analyses.push(pool.analyze(log.text(), contents.samples, options.band, 1s * options.recovery))
-  }
-
-  turns = pool.merge(analyses)
-  if overlaps.find(turns) is some((first, second)) {
-    names = "{turns[first].log_name} and {turns[second].log_name}"
-    return stop(1, "{names} overlap: both have the turn at time {turns[first].onset.stamp}")
-  }
-
-  output = if options.by is some(by) {
-    compared = comparison.compare(analyses.map(analysis => analysis.name), turns, by)
-    if by is :side and compared.any(standings => standings.has_clearly_worse()) {
-      io.print_error("tack-cost: {side_warning}")
-    }
-
-    if options.csv {
-      comparison_report.spreadsheet(compared)
-    } else {
-      comparison_report.text(analyses, compared)
-    }
-  } else if options.csv {
-    report.spreadsheet(analyses, turns)
-  } else {
-    report.text(analyses, turns)
-  }
-
-  // A log's name may not be UTF-8, and CSV has it as given.
-  io.with_stdout(add => add(system.raw_name_bytes(output))) catch e {
-    return stop(3, "the output is incomplete: {e}")
+  run(options) catch Stop(stop) {
+    return io.report(stop.exit_code, "tack-cost: {system.unquoted_line(stop.message)}")
   }
 
   0

@@ -6,6 +6,8 @@ pub const right_angle = 90 * degree
 pub const half_circle = 180 * degree
 pub const circle = 360 * degree
 
+const microseconds_in_a_second = 1_000_000
+
 // A direction, clockwise from north.
 pub type Bearing = Int where 0 <= it < circle
 
@@ -20,6 +22,12 @@ pub fn from_degrees(degrees: F64) -> Bearing {
 }
 
 pub fn radians(angle: Int) -> F64 { (F64(angle) / F64(degree)).to_radians() }
+
+// The angle that's turned in `elapsed`, at a rate of so many whole degrees a second. The rate is
+// divided first, which is exact for those, so that a gap of years can't overflow the product.
+pub fn swept(per_second: Int, elapsed: Duration) -> Int {
+  elapsed.micros() * (per_second / microseconds_in_a_second)
+}
 
 // How far apart two marks are on the compass card.
 pub spec fn apart(a: Int, b: Int) -> Int { min((a - b).abs(), circle - (a - b).abs()) }
@@ -53,5 +61,6 @@ expect from_degrees(360.0) == 0
 expect from_degrees(-45.0) == 315 * degree
 expect rotation(359 * degree, 1 * degree) == 2 * degree
 expect rotation(1 * degree, 359 * degree) == -2 * degree
+expect swept(40 * degree, 1500ms) == 60 * degree
 expect mean([350 * degree, 10 * degree]) == 0
 expect mean([170 * degree, 200 * degree]) == 185 * degree

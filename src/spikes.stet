@@ -34,19 +34,26 @@ fn is_spike(trusted: Sample, sample: Sample, later: [Sample]) -> Bool {
   later[..soon].any(next => compass.rotation(trusted.heading, next.heading).abs() * 2 < leap)
 }
 
-// Follows the heading from `start` while it's ahead of `spin_per_second`. Returns the sample where
-// it's furthest ahead, and how far it has turned by then.
-fn fast_run(log: [Sample], start: Size) -> (Size, Int) {
-  require start < log.size
-  claim start <= result.0 < log.size
+// The heading has turned by `angle`, one way or the other, at the sample `end`.
+type FastRun { end: Size, angle: Int }
 
-  var best: (Size, Int) = (start, 0), best_lead = 0, turned = 0
+// Follows the heading from `start` while it's ahead of `spin_per_second`, to where it's furthest
+// ahead.
+fn fast_run(log: [Sample], start: Size) -> FastRun {
+  require start < log.size
+  claim start <= result.end < log.size
+
+  var best = FastRun { end: start, angle: 0 }, best_lead = 0, turned = 0
   for at in start + 1..log.size {
     if samples.is_gap(log[at - 1], log[at]) { break }
     turned += compass.rotation(log[at - 1].heading, log[at].heading)
-    lead = turned.abs() - (log[at].time - log[start].time).micros() * (spin_per_second / 1_000_000)
+    lead = turned.abs() - compass.swept(spin_per_second, log[at].time - log[start].time)
     if lead <= 0 { break }
-    if lead > best_lead { (best, best_lead) = ((at, turned.abs()), lead) }
+    if lead > best_lead {
+      best = FastRun { end: at, angle: turned.abs() }
+      best_lead = lead
+    }
+
     if turned.abs() >= compass.circle { break }
   }
 
@@ -57,13 +64,14 @@ fn is_near_north(sample: Sample) -> Bool {
   compass.rotation(0, sample.heading).abs() <= north_margin
 }
 
-// A running mean that passes north spins the long way round. If that begins at `start`, this gives
-// the first false sample and the one after the last. A spin's two ends are true headings, unless
-// the log breaks off there.
-fn spin_from(log: [Sample], start: Size) -> (Int, Int)? {
+// A running mean that passes north spins the long way round. A spin's two ends are true headings,
+// unless the log breaks off there. `resume` is the sample after its last false one.
+type Spin { has_false_start: Bool, resume: Int }
+
+fn spin_from(log: [Sample], start: Size) -> Spin? {
   require start < log.size
 
-  (end, angle) = fast_run(log, start)
+  FastRun { end, angle } = fast_run(log, start)
   starts_cut = start == 0 or samples.is_gap(log[start - 1], log[start])
   ends_cut = end + 1 == log.size or samples.is_gap(log[end], log[end + 1])
   min_angle = if starts_cut or ends_cut { min_cut_spin } else { min_spin }
@@ -73,7 +81,7 @@ fn spin_from(log: [Sample], start: Size) -> (Int, Int)? {
 
   // A first heading isn't false just because the second is.
   if starts_cut and is_spike(log[start], log[start + 1], log[start + 2..]) { return none }
-  (if starts_cut { start } else { start + 1 }, if ends_cut { end + 1 } else { end })
+  Spin { has_false_start: starts_cut, resume: if ends_cut { end + 1 } else { end } }
 }
 
 pub fn remove(log: [Sample]) -> List<Sample> {
@@ -84,15 +92,15 @@ pub fn remove(log: [Sample]) -> List<Sample> {
     if at < resume { continue }
     spin = spin_from(log, at)
 
-    // This comes first, since dropping part of a spin as spikes would leave the rest as a swing.
-    if spin is some((first, after)) and first == at {
-      resume = after
-      continue
+    // A spin with a false start goes whole, since dropping part of it as spikes would leave the
+    // rest as a swing.
+    is_false_start = spin?.has_false_start else false
+    if not is_false_start {
+      if kept.last() is some(trusted) and is_spike(trusted, sample, log[at + 1..]) { continue }
+      kept.push(sample)
     }
 
-    if kept.last() is some(trusted) and is_spike(trusted, sample, log[at + 1..]) { continue }
-    kept.push(sample)
-    if spin is some((_, after)) { resume = after }
+    if spin is some(found) { resume = found.resume }
   }
 
   kept

@@ -23,7 +23,7 @@ pub data Swing { direction: Direction, start: Size, end: Size, angle: Int = 0 }
 
 fn Swing.lead(self, log: [Sample]) -> Int {
   elapsed = (log[@end].time - log[@start].time).abs()
-  @angle - elapsed.micros() * (wander_per_second / 1_000_000)
+  @angle - compass.swept(wander_per_second, elapsed)
 }
 
 // The swing with one more sample.

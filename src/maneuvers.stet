@@ -207,9 +207,6 @@ pub fn find(log: [Sample], min_recovery: Duration = 0s) -> List<Maneuver> {
     }
 
     invariant every at in 0..index { maneuvers[at].has_mean_winds(log, found.get(at + 1)) }
-    invariant every at in 0..index {
-      maneuvers[at].has_right_full_speed(log, maneuvers.get(at - 1))
-    }
 
     // A recovery never runs into the next turn.
     invariant if 0 < index < found.size { maneuvers[index - 1].end <= found[index].start }

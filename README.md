@@ -90,7 +90,7 @@ sections hold the turns that aren't ranked:
 | no steady sailing before it | There weren't 20 seconds of steady heading, speed and wind before the entry. |
 | began on a reach | The boat was over 70° from straight upwind, or from downwind for a gybe. |
 | went on to another leg | The boat passed a beam reach before it had recovered, as it does at a mark. |
-| speed not regained | The boat settled at a lower speed, or its speed wasn't back in 90 seconds. |
+| speed not regained | The speed wasn't back in 90 seconds, or had settled lower when the log broke off. |
 | the log breaks off | A gap or the log's end came before the recovery was over. |
 | the wind shifted | The mean winds before and after the maneuver are more than 10° apart. |
 
@@ -209,8 +209,8 @@ named here have the exact terms, and `stet prove` checks them.
 - **A turn has a figure just when it should** (loss_rules.stet, ranking_rules.stet): it isn't back to back, and none
   of the six reasons applies. The figure is the loss that's described above, rounded to 0.1 m. That proves which
   floating-point formula is used, but not how accurate it is.
-- **Each turn is listed once,** in the right section and band, and never above one that lost less (ranking.stet,
-  pool.stet). It has the same figures and section whichever other logs are given.
+- **Each turn is listed once,** in the right section and band, and never above one in its band that lost less
+  (ranking.stet, pool.stet). It has the same figures and section whichever other logs are given.
 - **The comparison counts each turn in one row,** and its medians, ranges and verdicts follow the rules above
   (comparison_rules.stet).
 - **Nothing is reported from headings that keep jumping, or from logs that share a turn,** and no other logs

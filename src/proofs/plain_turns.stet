@@ -124,6 +124,19 @@ proof fn swing_ends_on_new_course(log: [Sample], plain: PlainTurn, swing: Swing)
   compare(log, plain, plain.end, swing.end)
 }
 
+// An attempt from the first course is of the plain turn's kind, and has about as far to go.
+proof fn attempt_is_its_own(log: [Sample], plain: PlainTurn, attempt: Attempt, mean: Bearing) {
+  require attempt.start < log.size and apart(mean, plain.wind) <= 10 * degree
+  require -80 * degree <= plain.past(log, attempt.start) < -20 * degree
+  require 0 <= attempt.to_go < half_circle
+  require attempt.to_go
+    == -plain.direction.sign * attempt.kind.off_axis(log[attempt.start].heading, mean)
+  claim attempt.kind == plain.kind
+  claim (attempt.to_go + plain.past(log, attempt.start)).abs() <= 10 * degree
+
+  wind_is_close(log, plain, attempt.start, mean)
+}
+
 // What `examine` has in hand once it has the whole of the swing that began as `onset`.
 proof fn attempt_succeeds(
   log: [Sample],
@@ -145,8 +158,7 @@ proof fn attempt_succeeds(
   claim attempt.kind.zone < past <= swing.angle
   claim plain.end <= swing.end <= plain.last and log[swing.end].time - log[plain.end].time < 15s
 
-  wind_is_close(log, plain, onset.start, wind_before(log, onset.start))
-  prove attempt.kind == plain.kind
+  attempt_is_its_own(log, plain, attempt, wind_before(log, onset.start))
   swing_ends_on_new_course(log, plain, swing)
   wind_is_close(log, plain, swing.end, wind_after(log, swing.end))
 }

@@ -133,8 +133,6 @@ proof fn attempt_is_its_own(log: [Sample], plain: PlainTurn, attempt: Attempt, m
     == -plain.direction.sign * attempt.kind.off_axis(log[attempt.start].heading, mean)
   claim attempt.kind == plain.kind
   claim (attempt.to_go + plain.past(log, attempt.start)).abs() <= 10 * degree
-
-  wind_is_close(log, plain, attempt.start, mean)
 }
 
 // What `examine` has in hand once it has the whole of the swing that began as `onset`.
